@@ -1,0 +1,70 @@
+// Places on the map. They're whole numbers, so whether two lines meet is decided exactly.
+
+pub const map_width = 900
+pub const map_height = 600
+
+pub type Across = Int where 0 <= it <= map_width
+pub type Down = Int where 0 <= it <= map_height
+pub data Point { x: Across, y: Down }
+
+pub fn Point.new(x: Across, y: Down) -> Point { Point { x, y } }
+
+// Returns the point of the map that's nearest to a position, which may be off its edge.
+pub fn Point.nearest(x: F64, y: F64) -> Point {
+  Point(x.round().to_int_clamped(0, map_width), y.round().to_int_clamped(0, map_height))
+}
+
+pub fn Point.distance_to(self, other: Point) -> F64 {
+  (across, down) = (other.x - @x, other.y - @y)
+  F64(across * across + down * down).sqrt()
+}
+
+pub data Segment { start: Point, end: Point }
+
+// Returns 1 for a point on one side of the segment's line, -1 for the other, and 0 for one on it.
+fn Segment.side_of(self, point: Point) -> Int {
+  turn = (@end.x - @start.x) * (point.y - @start.y) - (@end.y - @start.y) * (point.x - @start.x)
+  turn.clamp(-1, 1)
+}
+
+fn Segment.has(self, point: Point) -> Bool {
+  @side_of(point) == 0
+    and min(@start.x, @end.x) <= point.x <= max(@start.x, @end.x)
+    and min(@start.y, @end.y) <= point.y <= max(@start.y, @end.y)
+}
+
+fn Segment.separates_ends_of(self, other: Segment) -> Bool {
+  @side_of(other.start) * @side_of(other.end) < 0
+}
+
+// Touching counts, or a line could slip through the joint between two pieces of a street.
+pub fn Segment.meets(self, other: Segment) -> Bool {
+  if @separates_ends_of(other) and other.separates_ends_of(self) { return true }
+  @has(other.start) or @has(other.end) or other.has(@start) or other.has(@end)
+}
+
+// Returns the straight pieces of the path that joins the points in order.
+pub fn segments(path: [Point]) -> List<Segment> {
+  List.filled_by(max(path.size - 1, 0), i => Segment { start: path[i], end: path[i + 1] })
+}
+
+pub fn paths_meet(first: [Point], second: [Point]) -> Bool {
+  others = segments(second)
+  segments(first).any(segment => others.any(other => segment.meets(other)))
+}
+
+const pieces_in_a_curve = 12
+
+// Returns an arc whose middle is `bend` to the right of the straight way from `start` to `end`.
+pub fn curve(start: Point, end: Point, bend: Int) -> List<Point> {
+  (across, down) = (F64(end.x - start.x), F64(end.y - start.y))
+  length = max(start.distance_to(end), 1.0)
+  List.filled_by(pieces_in_a_curve + 1, i => {
+    along = F64(i) / F64(pieces_in_a_curve)
+    aside = 4.0 * along * (1.0 - along) * F64(bend) / length
+    Point.nearest(
+      F64(start.x) + across * along - down * aside,
+      F64(start.y) + down * along + across * aside,
+    )
+  })
+}
