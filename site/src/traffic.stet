@@ -1,0 +1,166 @@
+// Selfish drivers on a street network. Their routes can only change through `Traffic.take_turn`.
+import ./satnav { Satnav }
+import ./streets { Junction, Route, Street, avoids, has_no_repeats, leads }
+
+pub data Commute { work: Junction, home: Junction }
+
+// The drivers who would have no way home. A driver is known by their place among the commutes.
+pub data Stranded { drivers: List<Size> }
+
+// One driver's change of route. `minutes_before` is none if the old route was closed.
+pub data Switch { driver: Size, old_route: Route, minutes_before: Int?, minutes_after: Int }
+
+pub type Traffic {
+  pub readonly streets: List<Street>,
+  pub readonly commutes: List<Commute>,
+  pub readonly closed: List<Size>,
+  pub readonly routes: List<Route>,
+  pub readonly counts: List<Size>,
+}
+  claim @routes.size == @commutes.size and @counts.size == @streets.size
+  // Street counts always match the drivers' routes exactly.
+  claim every street, count in @counts { count == @routes.count(route => route.has(street)) }
+  // Every route leads from its driver's work to their home.
+  claim every driver, route in @routes {
+    leads(@streets, route, @commutes[driver].work, @commutes[driver].home) and has_no_repeats(route)
+  }
+
+// Everyone sets out on the route that would be fastest if the town were empty.
+pub fn Traffic.new(streets: [Street], commutes: [Commute]) -> Traffic {
+  claim result.streets == streets and result.commutes == commutes and result.closed.is_empty()
+
+  minutes = streets.map(street => Size(street.empty_minutes))
+  empty_town = Satnav { streets, closed: [], minutes }
+  var routes = List<Route>()
+  for commute in commutes {
+    way = empty_town.fastest(commute.work, commute.home) else panic("the town isn't connected")
+    routes.push(way.route)
+  }
+
+  counts: List<Size> =
+    List.filled_by(streets.size, street => routes.count(route => route.has(street)))
+  Traffic { streets, commutes, closed: [], routes, counts }
+}
+
+pub fn Traffic.street_minutes(self, street: Size) -> Int {
+  @streets[street].minutes(@counts[street])
+}
+
+pub fn Traffic.is_blocked(self, driver: Size) -> Bool { not avoids(@routes[driver], @closed) }
+
+// How long the driver takes to get home. It's none while they're held up by the cones.
+pub fn Traffic.trip(self, driver: Size) -> Int? {
+  if @is_blocked(driver) { return none }
+  @routes[driver].sum(street => @street_minutes(street))
+}
+
+pub spec fn Traffic.is_way_home(self, driver: Int, route: [Size], closed: [Size]) -> Bool {
+  leads(@streets, route, @commutes[driver].work, @commutes[driver].home) and avoids(route, closed)
+}
+
+// Closes just these streets, unless that would leave anyone with no way home.
+pub fn Traffic.close(edit self, closed: [Size]) {
+  claim succeeds == every driver in 0..@commutes.size {
+    any route: Route { @is_way_home(driver, route, closed) }
+  }
+
+  claim if fails { identical(self, old self) } else { @closed == closed }
+  claim @routes == old @routes and @streets == old @streets and @commutes == old @commutes
+
+  drivers = @stranded_by(closed)
+  if not drivers.is_empty() { fail Stranded { drivers } }
+  @closed = closed
+}
+
+pub fn Traffic.stranded_by(self, closed: [Size]) -> List<Size> {
+  claim every driver in result { driver < @commutes.size }
+  claim every driver in 0..@commutes.size {
+    result.has(driver) == not any route: Route { @is_way_home(driver, route, closed) }
+  }
+
+  minutes = List.filled(@streets.size, Size(0))
+  open_town = Satnav { streets: @streets, closed, minutes }
+  var stranded = List<Size>()
+  for driver, commute in @commutes {
+    if open_town.fastest(commute.work, commute.home) is none { stranded.push(driver) }
+  }
+
+  stranded
+}
+
+// What the street would take with this driver on it, if nobody else changed route.
+fn Traffic.minutes_with(self, driver: Size, street: Size) -> Size {
+  @streets[street].minutes(@counts[street] + (if @routes[driver].has(street) { 0 } else { 1 }))
+}
+
+// The driver is moving, and no open route home would be quicker.
+pub spec fn Traffic.is_content(self, driver: Size) -> Bool {
+  not @is_blocked(driver) and every route: Route {
+    if @is_way_home(driver, route, @closed) {
+      @routes[driver].sum(street => @street_minutes(street))
+        <= route.sum(street => @minutes_with(driver, street))
+    }
+  }
+}
+
+pub spec fn Traffic.is_settled(self) -> Bool {
+  every driver in 0..@routes.size { @is_content(driver) }
+}
+
+// Lets one driver change route. Those who are held up by the cones go first.
+pub fn Traffic.take_turn(edit self) -> Switch? {
+  claim @streets == old @streets and @commutes == old @commutes and @closed == old @closed
+  claim if result is none { identical(self, old self) and @is_settled() }
+  claim if result is some(switch) { is_selfish_switch(old self, self, switch.driver) }
+
+  for driver in 0..@routes.size {
+    if @is_blocked(driver) and @reconsider(driver) is some(switch) { return switch }
+  }
+
+  for driver in 0..@routes.size {
+    if @reconsider(driver) is some(switch) { return switch }
+  }
+
+  none
+}
+
+// Only this driver's route has changed, and their trip is strictly shorter. A trip through the
+// cones never ends, so any open route is shorter than that.
+pub spec fn is_selfish_switch(before: Traffic, after: Traffic, driver: Size) -> Bool {
+  driver < before.routes.size
+    and (every other, route in before.routes { other == driver or after.routes[other] == route })
+    and not after.is_blocked(driver)
+    and (before.is_blocked(driver)
+      or after.routes[driver].sum(street => after.street_minutes(street))
+        < before.routes[driver].sum(street => before.street_minutes(street)))
+}
+
+fn Traffic.reconsider(edit self, driver: Size) -> Switch? {
+  proved require driver < @routes.size
+  claim @streets == old @streets and @commutes == old @commutes and @closed == old @closed
+  claim if result is none { identical(self, old self) and @is_content(driver) }
+  claim if result is some(switch) { is_selfish_switch(old self, self, switch.driver) }
+
+  minutes = List.filled_by(@streets.size, street => @minutes_with(driver, street))
+  commute = @commutes[driver]
+  best = Satnav { streets: @streets, closed: @closed, minutes }.fastest(commute.work, commute.home)
+    else panic("`close` leaves everyone a way home")
+
+  minutes_before = @trip(driver)
+  if minutes_before is some(current) and current <= best.minutes { return none }
+  old_route = @reroute(driver, best.route)
+  Switch { driver, old_route, minutes_before, minutes_after: best.minutes }
+}
+
+// Returns the route that the driver has left.
+fn Traffic.reroute(edit self, driver: Size, route: [Size]) -> Route {
+  proved require driver < @routes.size and has_no_repeats(route)
+  proved require leads(@streets, route, @commutes[driver].work, @commutes[driver].home)
+
+  old_route = replace(edit @routes[driver], route)
+  @counts = List.filled_by(
+    @counts.size,
+    street => @counts[street] - Int(old_route.has(street)) + Int(route.has(street)),
+  )
+  old_route
+}
