@@ -1,4 +1,5 @@
 // Selfish drivers on a street network. Their routes can only change through `Traffic.take_turn`.
+import ./potential
 import ./satnav { Satnav }
 import ./streets { Junction, Route, Street, avoids, has_no_repeats, leads }
 
@@ -23,6 +24,12 @@ pub type Traffic {
   // Every route leads from its driver's work to their home.
   claim every driver, route in @routes {
     leads(@streets, route, @commutes[driver].work, @commutes[driver].home) and has_no_repeats(route)
+  }
+  // Nobody is ever left without a way home.
+  claim every commute in @commutes {
+    any route: Route {
+      leads(@streets, route, commute.work, commute.home) and avoids(route, @closed)
+    }
   }
 
 // Everyone sets out on the route that would be fastest if the town were empty.
@@ -112,6 +119,8 @@ pub fn Traffic.take_turn(edit self) -> Switch? {
   claim @streets == old @streets and @commutes == old @commutes and @closed == old @closed
   claim if result is none { identical(self, old self) and @is_settled() }
   claim if result is some(switch) { is_selfish_switch(old self, self, switch.driver) }
+  claim if result is not none { is_nearer_settling(old self, self) }
+  claim terminates
 
   for driver in 0..@routes.size {
     if @is_blocked(driver) and @reconsider(driver) is some(switch) { return switch }
@@ -122,6 +131,29 @@ pub fn Traffic.take_turn(edit self) -> Switch? {
   }
 
   none
+}
+
+// Takes turns until nobody wants to change, which always happens.
+pub fn Traffic.settle(edit self) {
+  claim @streets == old @streets and @commutes == old @commutes and @closed == old @closed
+  claim @is_settled()
+  claim terminates
+
+  loop {
+    decreases (@blocked_count(), @potential())
+
+    if @take_turn() is none { return }
+  }
+}
+
+spec fn Traffic.potential(self) -> Int { potential.of_town(@streets, @counts) }
+
+pub fn Traffic.blocked_count(self) -> Int { @routes.count(route => not avoids(route, @closed)) }
+
+// A turn either frees a blocked driver or lowers the potential, and neither can go on forever.
+spec fn is_nearer_settling(before: Traffic, after: Traffic) -> Bool {
+  after.blocked_count() < before.blocked_count()
+    or (after.blocked_count() == before.blocked_count() and after.potential() < before.potential())
 }
 
 // Only this driver's route has changed, and their trip is strictly shorter. A trip through the
@@ -140,6 +172,8 @@ fn Traffic.reconsider(edit self, driver: Size) -> Switch? {
   claim @streets == old @streets and @commutes == old @commutes and @closed == old @closed
   claim if result is none { identical(self, old self) and @is_content(driver) }
   claim if result is some(switch) { is_selfish_switch(old self, self, switch.driver) }
+  claim if result is not none { is_nearer_settling(old self, self) }
+  claim terminates
 
   minutes = List.filled_by(@streets.size, street => @minutes_with(driver, street))
   commute = @commutes[driver]
@@ -148,7 +182,11 @@ fn Traffic.reconsider(edit self, driver: Size) -> Switch? {
 
   minutes_before = @trip(driver)
   if minutes_before is some(current) and current <= best.minutes { return none }
+  spec counts_before = @counts
   old_route = @reroute(driver, best.route)
+  proof potential.falls_by_the_saving(
+    @streets, counts_before, @counts, minutes, old_route, best.route,
+  )
   Switch { driver, old_route, minutes_before, minutes_after: best.minutes }
 }
 

@@ -20,7 +20,7 @@ test "ten drivers all take the shortcut, and are all home sooner without it" {
 
   traffic.close([4])
   expect traffic.trip(0) is none
-  while traffic.take_turn() is not none {}
+  traffic.settle()
   expect traffic.counts == [5, 5, 5, 5, 0]
   for driver in 0..10 { expect traffic.trip(driver) == 19 }
 }
