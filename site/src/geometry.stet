@@ -19,6 +19,14 @@ pub fn Point.distance_to(self, other: Point) -> F64 {
   F64(across * across + down * down).sqrt()
 }
 
+// Returns the point that's `distance` along the way to the target, or the target if that's nearer.
+pub fn Point.toward(self, target: Point, distance: F64) -> Point {
+  gap = @distance_to(target)
+  if gap <= distance { return target }
+  share = distance / gap
+  Point.nearest(F64(@x) + F64(target.x - @x) * share, F64(@y) + F64(target.y - @y) * share)
+}
+
 pub data Segment { start: Point, end: Point }
 
 // Returns 1 for a point on one side of the segment's line, -1 for the other, and 0 for one on it.

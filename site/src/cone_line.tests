@@ -1,0 +1,22 @@
+test "a quick drag and a slow one lay the same cones" {
+  quick = ConeLine.through([Point(0, 5), Point(50, 5)])
+  expect quick.cones == [Point(0, 5), Point(22, 5), Point(44, 5), Point(50, 5)]
+  expect ConeLine.through(List.filled_by(51, x => Point(x, 5))) == quick
+}
+
+test "a line stops where its cones run out" {
+  var line = ConeLine.through([Point(0, 0), Point(900, 0)])
+  expect line.cones_left() == 0 and line.tip() == Point(39 * 22, 0)
+  line.extend_to(Point(0, 600))
+  expect line.tip() == Point(39 * 22, 0)
+}
+
+test "however the pointer jumps, the line starts where it did and has no gap" (
+  start: Point,
+  moves: List<Point>,
+) {
+  line = ConeLine.through([start] + moves)
+  expect line.cones[0] == start
+  expect line.cones_left() == 0 or line.tip() == (moves.last() else start)
+  for gap in geometry.segments(line.cones) { expect gap.start.distance_to(gap.end) < 23.0 }
+}
