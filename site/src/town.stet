@@ -1,0 +1,91 @@
+// A town is a street network with a shape on the map, names, and crews of people who drive home.
+import ./cone_line { ConeLine }
+import ./geometry { Point }
+import ./streets { Junction, Kind, Street }
+import ./traffic { Commute, Traffic }
+
+// A street as it's drawn. A line closes it by meeting its `path`, which runs down its middle.
+pub data Road { name: Text, street: Street, path: List<Point> }
+
+pub table Trade | crew: Str  | workplace: Str {
+  baker         | "Bakers"   | "Bakery"
+  nurse         | "Nurses"   | "Clinic"
+  docker        | "Dockers"  | "Docks"
+  teacher       | "Teachers" | "School"
+  welder        | "Welders"  | "Works"
+  actor         | "Actors"   | "Theater"
+}
+
+// People who work in one place and live in another.
+pub data Crew { trade: Trade, size: Size, work: Junction, home: Junction }
+
+// `crew` is a place in the town's list of crews.
+pub data Driver { name: Text, crew: Size }
+
+// Dragging through the points of `gold_line` saves `gold_minutes`, which is the best that's known.
+pub data Town {
+  name: Text,
+  story: Text,
+  junctions: List<Point>,
+  roads: List<Road> = [],
+  crews: List<Crew>,
+  gold_line: List<Point>,
+  gold_minutes: Int,
+}
+
+pub fn Town.add_road(
+  edit self,
+  name: Str,
+  from: Junction,
+  to: Junction,
+  kind: Kind,
+  empty_minutes: u8,
+  bend: Int = 0,
+) {
+  path = geometry.curve(@junctions[from], @junctions[to], bend)
+  @roads.push(Road { name, street: Street { from, to, kind, empty_minutes }, path })
+}
+
+const first_names = "Ada Bo Cleo Dev Edie Finn Gus Hana Ivo June Kofi Lena Milo Nia Otto Pia "
+  + "Quinn Rosa Sami Tess Uma Vic Wren Xavi Yuki Zed Amir Bea Cal Dot Eli Fay"
+
+// The drivers are in the same order as the routes of the town's traffic.
+pub fn Town.drivers(self) -> List<Driver> {
+  names = first_names.split(' ').list()
+  var drivers = List<Driver>()
+  for index, crew in @crews {
+    for _ in 0..crew.size {
+      drivers.push(Driver { name: names[drivers.size], crew: index })
+    }
+  }
+
+  drivers
+}
+
+// The traffic on an evening with no cones.
+pub fn Town.usual_traffic(self) -> Traffic {
+  claim result.is_settled() and result.closed.is_empty()
+
+  commutes = @drivers()
+    .map(driver => Commute { work: @crews[driver.crew].work, home: @crews[driver.crew].home })
+  var usual = Traffic(@roads.map(road => road.street), commutes)
+  usual.settle()
+  usual
+}
+
+pub fn Town.crossed_by(self, line: ConeLine) -> List<Size> {
+  claim every street: Size {
+    result.has(street) == (street < @roads.size and line.crosses(@roads[street].path))
+  }
+
+  var crossed = List<Size>()
+  for street, road in @roads {
+    if line.crosses(road.path) { crossed.push(street) }
+  }
+
+  crossed
+}
+
+pub fn Town.street_names(self, streets: [Size]) -> List<Text> {
+  streets.map(street => @roads[street].name)
+}

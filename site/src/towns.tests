@@ -1,0 +1,34 @@
+import ./cone_line { ConeLine }
+import ./traffic { Traffic }
+
+fn total_minutes(evening: Traffic) -> Int {
+  List.filled_by(evening.routes.size, driver => evening.trip(driver) else panic("blocked")).sum()
+}
+
+test "each town's gold line saves just what it's said to" {
+  for fixture in Fixture.all {
+    plan = fixture.town()
+    var evening = plan.usual_traffic()
+    before = total_minutes(evening)
+    evening.close(plan.crossed_by(ConeLine.through(plan.gold_line)))
+    evening.settle()
+    expect before - total_minutes(evening) == plan.gold_minutes
+  }
+}
+
+test "streets only meet at their ends, so the map shows every junction" {
+  for fixture in Fixture.all {
+    middles = fixture.town().roads.map(road => road.path[1..road.path.size - 1].list())
+    for later in 0..middles.size {
+      for earlier in 0..later {
+        expect not geometry.paths_meet(middles[earlier], middles[later])
+      }
+    }
+  }
+}
+
+test "a line closes each street that it crosses, however many times it does" {
+  plan = Fixture.little_braess.town()
+  line = ConeLine.through([Point(400, 250), Point(500, 250), Point(400, 280), Point(200, 100)])
+  expect plan.street_names(plan.crossed_by(line)) == ["Mill Lane", "The Zip"]
+}
