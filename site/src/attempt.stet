@@ -1,0 +1,70 @@
+// One go at a town, from the moment that the cones are down until the score is in.
+import ./cone_line { ConeLine }
+import ./score { Score, Trip }
+import ./town { Town }
+import ./traffic { Switch, Traffic }
+
+pub type Attempt {
+  pub readonly line: ConeLine,
+  pub readonly before: Traffic,
+  pub readonly now: Traffic,
+  pub readonly switches: List<Switch> = [],
+  pub readonly score: Score? = none,
+}
+  claim @before.is_settled() and @before.closed.is_empty()
+  claim @now.streets == @before.streets and @now.commutes == @before.commutes
+  // Scoring waits until nobody wants to change, and then compares each driver's own two trips.
+  claim if @score is some(final) { @now.is_settled() and compares(final, @before, @now) }
+
+// Fails with `Stranded` if the line leaves anyone with no way home.
+pub fn Attempt.new(plan: Town, line: ConeLine) -> Attempt {
+  claim if succeeds {
+    every street: Size {
+      result.now.closed.has(street)
+        == (street < plan.roads.size and line.crosses(plan.roads[street].path))
+    }
+  }
+
+  claim if succeeds {
+    result.now.routes == result.before.routes and result.score is none
+  }
+
+  before = plan.usual_traffic()
+  var now = before
+  now.close(plan.crossed_by(line))
+  Attempt { line, before, now }
+}
+
+// Lets one driver switch, or else gives the score.
+pub fn Attempt.advance(edit self) {
+  claim @line == old @line and @before == old @before and @now.closed == old @now.closed
+  claim (@score is not none and @now == old @now)
+    or any driver: Size { traffic.is_selfish_switch(old @now, @now, driver) }
+
+  if @score is not none { return }
+  match @now.take_turn() {
+    some(switch) => @switches.push(switch)
+    none => @score = compare(@before, @now)
+  }
+}
+
+pub fn Attempt.finish(edit self) {
+  claim @score is not none
+
+  while @score is none { @advance() }
+}
+
+fn compare(before: Traffic, after: Traffic) -> Score {
+  Score {
+    trips: List.filled_by(before.routes.size, driver => Trip {
+      before: before.trip(driver) else panic("settled drivers aren't blocked"),
+      after: after.trip(driver) else panic("settled drivers aren't blocked"),
+    }),
+  }
+}
+
+spec fn compares(final: Score, before: Traffic, after: Traffic) -> Bool {
+  final.trips.size == before.routes.size and every driver, trip in final.trips {
+    before.trip(driver) == trip.before and after.trip(driver) == trip.after
+  }
+}

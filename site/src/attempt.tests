@@ -1,0 +1,35 @@
+import ./geometry { Point }
+import ./score { Medal }
+import ./towns { Fixture }
+
+test "there's no score until the last driver has switched" {
+  plan = Fixture.little_braess.town()
+  var go = Attempt(plan, ConeLine.through(plan.gold_line))
+  for switched in 1..=16 {
+    go.advance()
+    expect go.score is none and go.switches.size == switched
+    expect go.now.blocked_count() == 16 - switched
+  }
+
+  go.advance()
+  expect go.score == Score { trips: List.filled(16, Trip { before: 17 + 1 + 17, after: 9 + 19 }) }
+}
+
+test "a line can help the town at a few drivers' cost" {
+  plan = Fixture.twin_bridges.town()
+  var go = Attempt(plan, ConeLine.through(plan.gold_line))
+  go.finish()
+  final = go.score else panic("it's finished")
+  expect (final.total_before(), final.total_after(), final.minutes_saved()) == (853, 715, 138)
+  expect (final.count(:sooner), final.count(:same), final.count(:later)) == (16, 0, 4)
+}
+
+test "a line right across town is refused" {
+  line = ConeLine.through([Point(250, 20), Point(250, 580)])
+  expect Attempt(Fixture.little_braess.town(), line) fails traffic.Stranded { .. }
+}
+
+test "silver takes half of the minutes that gold does" {
+  medals = [-5, 0, 1, 40, 41, 80, 81, 99].map(saved => Medal.earned(saved, 81))
+  expect medals == [none, none, :bronze, :bronze, :silver, :silver, :gold, :gold]
+}
