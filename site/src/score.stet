@@ -38,6 +38,7 @@ pub fn Medal.minutes_needed(self, gold_minutes: Int) -> Int {
 
 pub fn Medal.earned(minutes_saved: Int, gold_minutes: Int) -> Medal? {
   require gold_minutes > 0
+
   // Every line that helps wins something, and no other line does.
   claim (result is not none) == (minutes_saved > 0)
   claim (result is some(:gold)) == (minutes_saved >= gold_minutes)

@@ -1,0 +1,16 @@
+.map {
+  display: block;
+  width: 100%;
+  border-radius: 14px;
+  background: var(--ground);
+  user-select: none;
+  -webkit-user-select: none;
+}
+.map.turned { --upright: rotate(-90deg) scale(1.2); }
+
+.town-little_braess { --ground: #c4e3a4; }
+.town-twin_bridges { --ground: #b9dfb8; }
+.town-hubbub { --ground: #dfdca2; }
+.town-gridlock_sands { --ground: #f0e0b8; }
+.town-frostwick { --ground: #e9f1f7; }
+.town-great_snarl { --ground: #cbc7e4; }

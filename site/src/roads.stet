@@ -1,0 +1,85 @@
+// Draws the streets, their signs, and the places that people drive between.
+import icons { Icon }
+import ./game
+import ./geometry { Point }
+import ./pose
+import ./signposts
+import ./town { Trade }
+
+pub view Roads() {
+  for road in game.plan.roads key road.name {
+    <path class="curb {road.street.kind.name}" d={pose.outline(road.path)}/>
+  }
+  for street, road in game.plan.roads key road.name {
+    outline = pose.outline(road.path)
+
+    // A lane goes from cream to red as it fills. roads.css colors the other streets.
+    jam = min(game.shown.counts[street], 18)
+    <g class="road {road.street.kind.name}">
+      <path class="surface" d={outline} stroke="hsl({54 - 3 * jam} 82% {92 - 2 * jam}%)"/>
+      <path class="markings" d={outline}/>
+    </g>
+  }
+  for i, junction in game.plan.junctions key i {
+    <circle class="junction" cx={junction.x} cy={junction.y} r="19"/>
+    <circle class="island" cx={junction.x} cy={junction.y} r="4"/>
+  }
+}
+
+// `is_turned` says that the whole map is on its side, so that the names can stay right side up.
+pub view Signs(is_turned: Bool) {
+  live posts = signposts.place(game.plan.roads)
+
+  for street, post in @posts key street {
+    is_backward = if is_turned {
+      post.name.heading.sin() > 0.0
+    } else {
+      post.name.heading.cos() < 0.0
+    }
+    name_pose = if is_backward { post.name.turned_round() } else { post.name }
+    <g class="signpost">
+      <text class="name" transform={name_pose.transform()}>{game.plan.roads[street].name}</text>
+      <Upright at={post.sign}>
+        <rect x="-26" y="-17" width="52" height="34" rx="8"/>
+        <text class="minutes" y="-6">"{game.shown.street_minutes(street)} min"</text>
+        <text class="cars" y="8">{game.shown.counts[street].with_noun("car", "cars")}</text>
+      </Upright>
+    </g>
+  }
+}
+
+pub view Places() {
+  for index, crew in game.plan.crews key index {
+    <g class="place crew-{index}">
+      <Upright at={game.plan.junctions[crew.work]}>
+        <rect class="building" x="-26" y="-26" width="52" height="52" rx="9"/>
+        <Badge trade={crew.trade} label={crew.trade.workplace}/>
+      </Upright>
+      <Upright at={game.plan.junctions[crew.home]}>
+        <path class="building" d="M -24 26 V -8 H -31 L 0 -35 L 31 -8 H 24 V 26 Z"/>
+        <Badge trade={crew.trade} label="Home"/>
+      </Upright>
+    </g>
+  }
+}
+
+view Badge(trade: Trade, label: Str) {
+  <g class="emblem" transform="translate(-12 -18)"><TradeIcon trade={trade}/></g>
+  <text y="16">{label}</text>
+}
+
+pub view TradeIcon(trade: Trade) {
+  match trade {
+    :baker => <Icon name={icons.croissant}/>
+    :nurse => <Icon name={icons.stethoscope}/>
+    :docker => <Icon name={icons.anchor}/>
+    :teacher => <Icon name={icons.graduation_cap}/>
+    :welder => <Icon name={icons.wrench}/>
+    :actor => <Icon name={icons.drama}/>
+  }
+}
+
+// Draws its children at a point, and keeps them upright when the map is turned to fit a phone.
+pub view Upright(at: Point, children: view()) {
+  <g transform="translate({at.x} {at.y})"><g class="upright">children()</g></g>
+}

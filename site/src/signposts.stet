@@ -1,0 +1,37 @@
+// Chooses which side of each road its sign goes on. The road's name goes on the other.
+import ./geometry { Point, map_height, map_width }
+import ./pose { Pose }
+import ./town { Road }
+
+const sign_offset = 44.0
+const name_offset = 25.0
+
+pub data Signpost { sign: Point, name: Pose }
+
+pub fn place(roads: [Road]) -> List<Signpost> {
+  var placed = List<Signpost>()
+  for road in roads {
+    others = roads.filter(other => other.name != road.name)
+    taken = others.flat_map(other => other.path) + placed.map(post => post.sign)
+    middle = pose.middle(road.path)
+    (left, right) =
+      (middle.moved_right(-sign_offset).point(), middle.moved_right(sign_offset).point())
+    placed.push(
+      if room_at(right, taken) >= room_at(left, taken) {
+        Signpost { sign: right, name: middle.moved_right(-name_offset) }
+      } else {
+        Signpost { sign: left, name: middle.moved_right(name_offset) }
+      }
+    )
+  }
+
+  placed
+}
+
+const margin = 30
+
+// How far it is to the nearest thing that's in the way. There's no room at the edge of the map.
+fn room_at(spot: Point, taken: [Point]) -> F64 {
+  is_inside = margin <= spot.x <= map_width - margin and margin <= spot.y <= map_height - margin
+  if is_inside { taken.map(point => point.distance_to(spot)).min() else 0.0 } else { 0.0 }
+}
