@@ -1,5 +1,8 @@
+import icons { Icon }
 import widgets/tabs
+import widgets/tooltips
 import ./board
+import ./cars
 import ./game
 import ./towns { Fixture }
 
@@ -11,6 +14,7 @@ view Page() {
         <h1>"The Cone League"</h1>
         <p>"Close streets with one line of cones, and get selfish drivers home sooner."</p>
       </hgroup>
+      <PauseButton/>
     </header>
     <Fixtures/>
     <main>
@@ -18,6 +22,7 @@ view Page() {
         <div class="pitch"><board.Board/></div>
       </tabs.Panel>
     </main>
+    <tooltips.Tooltips/>
   </div>
 }
 
@@ -32,4 +37,12 @@ view Fixtures() {
   >
     view label(fixture) { {fixture.town().name} }
   </tabs.Tabs>
+}
+
+view PauseButton() {
+  label = if cars.is_paused { "Move the cars" } else { "Pause the cars" }
+
+  <button class="ghost icon" aria-label={label} data-tip={label} on.click={cars.toggle_pause()}>
+    <Icon name={if cars.is_paused { icons.play } else { icons.pause }}/>
+  </button>
 }

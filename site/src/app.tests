@@ -1,4 +1,4 @@
-import test_tabs { css, open_tab }
+import test_tabs { css, open_tab, wait }
 
 with test_tabs
 
@@ -16,4 +16,19 @@ test "the tabs go from town to town" {
   expect tab.count(css(".road")) == 18 and tab.count(css(".building")) == 6
   tab.click("Twin Bridges")
   expect tab.count(css(".road")) == 8 and tab.count(css(".building")) == 4
+}
+
+test "there's a car for each driver, which moves until it's paused" {
+  tab = open_tab("/")
+  tab.click("Great Snarl")
+  tab.click("Twin Bridges")
+  expect tab.count(css(".car.crew-0")) == 16 and tab.count(css(".car.crew-1")) == 4
+
+  first_car = css(".fleet > :first-child")
+  start = tab.attribute(first_car, "transform")
+  wait(1s)
+  tab.click("Pause the cars")
+  paused_at = tab.attribute(first_car, "transform")
+  wait(1s)
+  expect paused_at != start and tab.attribute(first_car, "transform") == paused_at
 }

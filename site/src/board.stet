@@ -1,4 +1,5 @@
 // The map, as a stack of layers.
+import ./cars
 import ./game
 import ./geometry { map_height, map_width }
 import ./roads
@@ -29,6 +30,7 @@ pub view Board() {
     <g key={game.fixture} transform={if @is_turned { "translate({map_height} 0) rotate(90)" }}>
       <roads.Roads/>
       <roads.Signs is_turned={@is_turned}/>
+      <g class="fleet"><cars.Cars/></g>
       <roads.Places/>
     </g>
   </svg>

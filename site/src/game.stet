@@ -3,6 +3,7 @@ import ./towns { Fixture }
 
 pub var fixture = Fixture.little_braess
 pub live plan = @fixture.town()
+pub live drivers = @plan.drivers()
 pub live usual = @plan.usual_traffic()
 
 // The traffic that's on the map.

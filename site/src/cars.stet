@@ -1,0 +1,48 @@
+// Draws and animates the cars.
+import ./game
+import ./motion
+
+pub var is_paused = Window.matches_media("(prefers-reduced-motion: reduce)")
+
+pub fn toggle_pause() { @is_paused = not @is_paused }
+
+// Each town needs its own, so draw this under a key.
+pub view Cars() {
+  var fleet = motion.set_out(game.shown, game.plan.roads)
+
+  task follow_switches {
+    restart on game.shown.routes
+
+    motion.follow_switches(edit @fleet, game.shown, game.plan.roads)
+  }
+
+  task drive {
+    run while not @is_paused
+
+    var last_frame = await Window.next_frame()
+    loop {
+      now = await Window.next_frame()
+
+      // A hidden tab gets no frames, so a long gap counts as a short one.
+      motion.drive(edit @fleet, min(now - last_frame, 50.0) / 1000.0, game.shown)
+      last_frame = now
+    }
+  }
+
+  for driver, car in @fleet key driver {
+    is_blocked = game.shown.is_blocked(driver)
+    spot = car.pose(game.plan.roads).moved_right(if is_blocked { 13.0 } else { 5.5 })
+    <g
+      class="car crew-{game.drivers[driver].crew}"
+      class.blocked={is_blocked}
+      transform={spot.transform()}
+    >
+      <circle class="hazard" r="12"/>
+      <rect class="body" x="-8.5" y="-4.7" width="17" height="9.4" rx="3.2"/>
+      <path
+        class="glass"
+        d="M 1.5 -3 l 2.6 -0.4 q 1.4 3.4 0 6.8 l -2.6 -0.4 z M -6 -3 h 1.6 v 6 h -1.6 z"
+      />
+    </g>
+  }
+}
