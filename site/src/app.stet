@@ -3,11 +3,12 @@ import widgets/tabs
 import widgets/tooltips
 import ./board
 import ./cars
+import ./commentary
 import ./game
 import ./towns { Fixture }
 
 view Page() {
-  <div class="league dark">
+  <div class="league dark" on.keydown.escape={game.cancel_line()}>
     <header class="masthead">
       <img src="/cone.svg" alt="" width="44" height="44"/>
       <hgroup>
@@ -19,7 +20,7 @@ view Page() {
     <Fixtures/>
     <main>
       <tabs.Panel id="towns" class="stadium">
-        <div class="pitch"><board.Board/></div>
+        <div class="pitch"><board.Board/><commentary.Commentary/></div>
       </tabs.Panel>
     </main>
     <tooltips.Tooltips/>

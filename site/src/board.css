@@ -3,9 +3,12 @@
   width: 100%;
   border-radius: 14px;
   background: var(--ground);
+  cursor: crosshair;
+  touch-action: none;
   user-select: none;
   -webkit-user-select: none;
 }
+.map > g { pointer-events: none; }
 .map.turned { --upright: rotate(-90deg) scale(1.2); }
 
 .town-little_braess { --ground: #c4e3a4; }

@@ -1,7 +1,9 @@
 // The map, as a stack of layers.
 import ./cars
+import ./cones
 import ./game
-import ./geometry { map_height, map_width }
+import ./geometry { Point, map_height, map_width }
+import ./pen
 import ./roads
 
 const narrow_screen = "(max-width: 600px) and (orientation: portrait)"
@@ -16,6 +18,13 @@ task follow_the_screen {
   }
 }
 
+// The event gives pixels on the screen, and the map may be drawn at any size.
+fn point_under(event: PointerEvent) -> Point {
+  (right, down) = (event.x / event.width, event.y / event.height)
+  (x, y) = if @is_turned { (down, 1.0 - right) } else { (right, down) }
+  Point.nearest(x * F64(map_width), y * F64(map_height))
+}
+
 pub view Board() {
   <svg
     id="map"
@@ -26,12 +35,17 @@ pub view Board() {
     }
     role="application"
     aria-label="Map of {game.plan.name}"
+    on.pointerdown={if event.button == 0 { pen.press(event.id, point_under(event)) }}
+    on.pointermove={pen.move(event.id, point_under(event))}
+    on.pointerup={pen.release(event.id)}
+    on.pointercancel={pen.interrupt(event.id)}
   >
     <g key={game.fixture} transform={if @is_turned { "translate({map_height} 0) rotate(90)" }}>
       <roads.Roads/>
       <roads.Signs is_turned={@is_turned}/>
       <g class="fleet"><cars.Cars/></g>
       <roads.Places/>
+      <cones.Cones/>
     </g>
   </svg>
 }

@@ -1,12 +1,88 @@
 // What's being played, and everything that the player can do to it.
+import ./attempt { Attempt }
+import ./cone_line { ConeLine }
+import ./geometry { Point }
 import ./towns { Fixture }
+import ./traffic { Stranded }
+
+// A line has `missed` if it crosses no street.
+pub type Play =
+  | waiting
+  | drawing(ConeLine)
+  | missed(ConeLine)
+  | refused(ConeLine)
+  | playing(Attempt)
 
 pub var fixture = Fixture.little_braess
+pub var play = Play.waiting
+
 pub live plan = @fixture.town()
 pub live drivers = @plan.drivers()
 pub live usual = @plan.usual_traffic()
 
-// The traffic that's on the map.
-pub live shown = @usual
+pub live line: ConeLine? = match @play {
+  :waiting => none
+  :drawing(laid) | :missed(laid) | :refused(laid) => laid
+  :playing(go) => go.line
+}
 
-pub fn visit(next: Fixture) { @fixture = next }
+// These two follow the line while it's being drawn, so the player can see what it would do.
+pub live crossed: List<Size> = if @line is some(laid) { @plan.crossed_by(laid) } else { [] }
+pub live stranded = @usual.stranded_by(@crossed)
+
+// The streets that are drawn as closed. A line that has been refused closes none.
+pub live coned_off: List<Size> = if @play is :refused(_) { [] } else { @crossed }
+
+pub live final_score = if @play is :playing(go) { go.score } else { none }
+pub live is_switching = @play is :playing(_) and @final_score is none
+
+// The traffic that's on the map.
+pub live shown = if @play is :playing(go) { go.now } else { @usual }
+
+pub fn visit(next: Fixture) {
+  if next == @fixture { return }
+  @fixture = next
+  clear()
+}
+
+pub fn clear() { @play = :waiting }
+
+pub fn start_line(start: Point) { @play = :drawing(ConeLine(start)) }
+
+pub fn extend_line(target: Point) {
+  if edit @play is :drawing(laid) { laid.extend_to(target) }
+}
+
+pub fn cancel_line() {
+  if @play is :drawing(_) { clear() }
+}
+
+pub fn finish_line() {
+  if @play is :drawing(laid) { try_line(copy laid) }
+}
+
+// Every line starts from the same usual evening, so the same line always gets the same score.
+pub fn try_line(laid: ConeLine) {
+  if @plan.crossed_by(laid).is_empty() {
+    @play = :missed(laid)
+  } else {
+    @play = Play.playing(Attempt(@plan, laid)) catch Stranded(_) { Play.refused(laid) }
+  }
+}
+
+pub fn skip_to_score() {
+  if edit @play is :playing(go) { go.finish() }
+}
+
+// The first few switches are slow enough to read about, and then the pace picks up.
+task take_turns {
+  run while @is_switching
+  restart on @line
+
+  var pause = 900ms
+  loop {
+    await sleep(pause)
+    if edit @play is :playing(go) { go.advance() }
+    pause = max(pause - 100ms, 250ms)
+  }
+}

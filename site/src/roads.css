@@ -11,6 +11,8 @@ text { text-anchor: middle; dominant-baseline: central; fill: var(--ink); }
 .avenue .markings { stroke: #fffc; stroke-width: 1.5; stroke-dasharray: 10 9; }
 .shortcut .surface { stroke: var(--shortcut); }
 .shortcut .markings { stroke: #fff; stroke-width: 3; stroke-dasharray: 0 8; stroke-linecap: round; }
+.road.closed .surface { stroke: #3a3f4b; }
+.road.closed .markings { stroke: #ffd23e66; stroke-width: var(--width); stroke-dasharray: 5 9; stroke-linecap: butt; }
 .junction { fill: var(--avenue); stroke: var(--ink); stroke-width: 2; }
 .island { fill: #fffc; }
 
@@ -18,6 +20,7 @@ text { text-anchor: middle; dominant-baseline: central; fill: var(--ink); }
 .signpost .minutes { font-size: 13.5px; font-weight: 700; }
 .signpost .cars { font-size: 11px; }
 .signpost .name { font-size: 11.5px; font-style: italic; font-weight: 600; opacity: 0.8; }
+.signpost.closed rect { fill: #ffd23e; stroke: var(--ink); }
 
 .building { fill: var(--crew); stroke: var(--ink); stroke-width: 2.5; stroke-linejoin: round; }
 .emblem { color: var(--ink); font-size: 24px; }

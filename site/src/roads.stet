@@ -15,7 +15,7 @@ pub view Roads() {
 
     // A lane goes from cream to red as it fills. roads.css colors the other streets.
     jam = min(game.shown.counts[street], 18)
-    <g class="road {road.street.kind.name}">
+    <g class="road {road.street.kind.name}" class.closed={game.coned_off.has(street)}>
       <path class="surface" d={outline} stroke="hsl({54 - 3 * jam} 82% {92 - 2 * jam}%)"/>
       <path class="markings" d={outline}/>
     </g>
@@ -37,11 +37,14 @@ pub view Signs(is_turned: Bool) {
       post.name.heading.cos() < 0.0
     }
     name_pose = if is_backward { post.name.turned_round() } else { post.name }
-    <g class="signpost">
+    is_closed = game.coned_off.has(street)
+    <g class="signpost" class.closed={is_closed}>
       <text class="name" transform={name_pose.transform()}>{game.plan.roads[street].name}</text>
       <Upright at={post.sign}>
         <rect x="-26" y="-17" width="52" height="34" rx="8"/>
-        <text class="minutes" y="-6">"{game.shown.street_minutes(street)} min"</text>
+        <text class="minutes" y="-6">
+          if is_closed { "Shut" } else { "{game.shown.street_minutes(street)} min" }
+        </text>
         <text class="cars" y="8">{game.shown.counts[street].with_noun("car", "cars")}</text>
       </Upright>
     </g>

@@ -1,0 +1,64 @@
+// The strip under the map, which says what's happening and offers what can be done next.
+import ./attempt { Attempt }
+import ./cone_line { ConeLine }
+import ./game
+import ./wording
+
+data Remark { headline: Text, detail: Text }
+
+live remark = match game.play {
+  :waiting => Remark {
+    headline: "Drag a line of cones across the streets you want to close.",
+    detail: game.plan.story,
+  }
+  :drawing(line) => while_drawing(line)
+  :missed(_) => Remark {
+    headline: "That line crosses no street.",
+    detail: "Start on one side of a street, and let go on the other.",
+  }
+  :refused(_) => Remark {
+    headline: "Refused! {@stranding}",
+    detail: "No street was closed. Draw another line.",
+  }
+  :playing(go) => while_playing(go)
+}
+
+live closing = wording.list(game.plan.street_names(game.crossed))
+live stranding = "{wording.people(game.drivers, game.stranded)} would have no way home."
+
+fn while_drawing(line: ConeLine) -> Remark {
+  detail = "{line.cones_left().with_noun("cone", "cones")} left. Escape cancels."
+  if not game.stranded.is_empty() { return Remark { headline: "Careful! {@stranding}", detail } }
+  if game.crossed.is_empty() { return Remark { headline: "Laying cones…", detail } }
+  Remark { headline: "Closing {@closing}…", detail }
+}
+
+fn while_playing(go: Attempt) -> Remark {
+  if go.score is some(final) {
+    switches = go.switches.size.with_noun("switch", "switches")
+    return Remark {
+      headline: wording.verdict(final.minutes_saved()),
+      detail: "You closed {@closing}. After {switches}, nobody can do better alone.",
+    }
+  }
+
+  detail = match go.switches.last() {
+    some(switch) => wording.switched(game.plan, switch, go.now.routes[switch.driver])
+    none => "You closed {@closing}."
+  }
+
+  Remark { headline: "The drivers are switching routes, one at a time…", detail }
+}
+
+pub view Commentary() {
+  <div class="commentary" class.foul={not game.stranded.is_empty()} tabindex="-1">
+    <div class="words">
+      <p class="headline" role="status">{@remark.headline}</p>
+      <p class="detail">{@remark.detail}</p>
+    </div>
+    if game.is_switching {
+      <button on.click={game.skip_to_score()}>"Skip to the score"</button>
+    }
+    <button disabled={game.line is none} on.click={game.clear()}>"Clear"</button>
+  </div>
+}

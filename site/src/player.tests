@@ -1,0 +1,39 @@
+// The steps that a player takes, for the page tests to share.
+import test_tabs { BrowserTab, css, open_tab }
+
+pub fn map() -> Text { css("#map") }
+
+// The cars' frames are the slow part of a test, so this has few of them.
+pub fn open_town(name: Str) -> BrowserTab {
+  tab = open_tab("/")
+  tab.set_frame_rate(2)
+  tab.click(css("[role=tab]", showing: name))
+  tab
+}
+
+// Presses at the first point, drags through the others, and doesn't let go.
+pub fn drag(tab: BrowserTab, points: [(F64, F64)]) {
+  for i, (x, y) in points {
+    tab.point_at(map(), x, y)
+    if i == 0 { tab.pointer_down() }
+  }
+}
+
+pub fn draw(tab: BrowserTab, points: [(F64, F64)]) {
+  drag(tab, points)
+  tab.pointer_up()
+}
+
+pub fn play_out(tab: BrowserTab, points: [(F64, F64)]) {
+  draw(tab, points)
+  tab.click("Skip to the score")
+}
+
+pub fn headline(tab: BrowserTab) -> Text { tab.texts(css(".headline")).join("") }
+pub fn detail(tab: BrowserTab) -> Text { tab.texts(css(".detail")).join("") }
+pub fn car_counts(tab: BrowserTab) -> Text { tab.texts(css(".signpost .cars")).join(", ") }
+
+// These lines are in Little Braess.
+pub const across_the_zip = [(370.0, 235.0), (530.0, 235.0)]
+pub const across_town = [(250.0, 30.0), (250.0, 570.0)]
+pub const usual_counts = "16 cars, 0 cars, 0 cars, 16 cars, 16 cars"

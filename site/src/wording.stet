@@ -1,0 +1,34 @@
+// Puts the game's facts into words.
+import ./town { Driver, Town }
+import ./traffic { Switch }
+
+// Gives "A, B and C", or "A, B and 3 others" if there are more than that.
+pub fn list(names: [Text]) -> Text {
+  match names {
+    [] => ""
+    [only] => only
+    [first, second] => "{first} and {second}"
+    [first, second, third] => "{first}, {second} and {third}"
+    [first, second, ..] => "{first}, {second} and {names.size - 2} others"
+  }
+}
+
+pub fn people(everyone: [Driver], chosen: [Size]) -> Text {
+  list(chosen.map(driver => everyone[driver].name))
+}
+
+pub fn switched(plan: Town, switch: Switch, new_route: [Size]) -> Text {
+  name = plan.drivers()[switch.driver].name
+  way = list(plan.street_names(new_route.filter(street => not switch.old_route.has(street))))
+  match switch.minutes_before {
+    some(before) => "{name} spots a quicker way by {way}: {before} → {switch.minutes_after} min."
+    none => "{name} meets the cones, and goes by {way}: {switch.minutes_after} min."
+  }
+}
+
+pub fn verdict(minutes_saved: Int) -> Text {
+  minutes = minutes_saved.abs().with_noun("minute", "minutes")
+  if minutes_saved > 0 { return "It helped! The town saves {minutes} a night." }
+  if minutes_saved < 0 { return "Own goal. The town loses {minutes} a night." }
+  "A draw. The town saves no time at all."
+}
