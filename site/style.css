@@ -19,6 +19,14 @@
 .crew-1 { --crew: #ff9edb; }
 .crew-2 { --crew: #cdf263; }
 
+.sooner { --outcome: var(--sooner); }
+.same { --outcome: var(--same); }
+.later { --outcome: var(--later); }
+
+.bronze { --medal: #e3a06b; }
+.silver { --medal: #d5dbe5; }
+.gold { --medal: #ffd23e; }
+
 .league { max-width: 1560px; margin: 0 auto; padding: 12px 20px 40px; }
 
 .masthead { display: flex; align-items: center; gap: 10px; }
@@ -37,7 +45,10 @@
   gap: 16px;
   padding: 0;
 }
-.pitch { display: grid; gap: 10px; }
+.pitch, .stand { display: grid; grid-template-columns: minmax(0, 1fr); gap: 10px; }
+
+.panel { display: grid; gap: 8px; padding: 12px 14px; border-radius: 14px; background: var(--panel); }
+.panel h2 { color: var(--cone); font-size: 0.78rem; font-weight: 800; letter-spacing: 0.08em; text-transform: uppercase; }
 
 @media (max-width: 940px) {
   .stadium { grid-template-columns: minmax(0, 1fr); }

@@ -5,6 +5,7 @@ import ./board
 import ./cars
 import ./commentary
 import ./game
+import ./scoreboard
 import ./towns { Fixture }
 
 view Page() {
@@ -21,6 +22,7 @@ view Page() {
     <main>
       <tabs.Panel id="towns" class="stadium">
         <div class="pitch"><board.Board/><commentary.Commentary/></div>
+        <div class="stand"><scoreboard.Scoreboard/></div>
       </tabs.Panel>
     </main>
     <tooltips.Tooltips/>

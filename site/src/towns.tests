@@ -1,18 +1,13 @@
 import ./cone_line { ConeLine }
-import ./traffic { Traffic }
-
-fn total_minutes(evening: Traffic) -> Int {
-  List.filled_by(evening.routes.size, driver => evening.trip(driver) else panic("blocked")).sum()
-}
 
 test "each town's gold line saves just what it's said to" {
   for fixture in Fixture.all {
     plan = fixture.town()
     var evening = plan.usual_traffic()
-    before = total_minutes(evening)
+    before = evening.total_minutes()
     evening.close(plan.crossed_by(ConeLine.through(plan.gold_line)))
     evening.settle()
-    expect before - total_minutes(evening) == plan.gold_minutes
+    expect before - evening.total_minutes() == plan.gold_minutes
   }
 }
 

@@ -61,6 +61,11 @@ pub fn Traffic.trip(self, driver: Size) -> Int? {
   @routes[driver].sum(street => @street_minutes(street))
 }
 
+// The minutes of everyone's routes together.
+pub fn Traffic.total_minutes(self) -> Int {
+  @routes.sum(route => route.sum(street => @street_minutes(street)))
+}
+
 pub spec fn Traffic.is_way_home(self, driver: Int, route: [Size], closed: [Size]) -> Bool {
   leads(@streets, route, @commutes[driver].work, @commutes[driver].home) and avoids(route, closed)
 }

@@ -32,3 +32,5 @@ pub fn verdict(minutes_saved: Int) -> Text {
   if minutes_saved < 0 { return "Own goal. The town loses {minutes} a night." }
   "A draw. The town saves no time at all."
 }
+
+pub fn average(total: Int, drivers: Size) -> Text { (F64(total) / F64(drivers)).to_fixed(1) }

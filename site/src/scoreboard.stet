@@ -1,0 +1,51 @@
+// The town's figures before and after, and the medals that they earn.
+import icons { Icon }
+import ./game
+import ./score { Medal, Outcome }
+import ./wording
+
+pub view Scoreboard() {
+  live outcome = game.final_score.map(final => Outcome.of(-final.minutes_saved()))
+
+  <section class="panel" aria-label="Scoreboard">
+    <h2>"Average trip home"</h2>
+    <div class="sides">
+      <div class="side before"><Figures title="Before" total={game.usual.total_minutes()}/></div>
+      <div class="side after {(@outcome else :same).name}">
+        <Figures title="After" total={game.final_score?.total_after()}/>
+      </div>
+    </div>
+    <Medals/>
+  </section>
+}
+
+view Figures(title: Str, total: Int?) {
+  <h3>{title}</h3>
+  if total is some(minutes) {
+    <p class="average">{wording.average(minutes, game.drivers.size)}<small>" min"</small></p>
+    <p class="total">"{minutes.with_commas()} min in all"</p>
+  } else {
+    <p class="average" class.pending={game.is_switching}>"?"</p>
+    <p class="total">
+      if game.is_switching { "Still switching…" } else { "Draw a line" }
+    </p>
+  }
+}
+
+view Medals() {
+  live earned = Medal.earned(game.final_score?.minutes_saved() else 0, game.plan.gold_minutes)
+
+  <ul class="medals">
+    for medal in Medal.all {
+      <li class={medal.name} class.earned={@earned == medal}>
+        <Icon name={icons.trophy}/>
+        <div>
+          <strong>
+            if @earned == medal { "{medal.title}!" } else { {medal.title} }
+          </strong>
+          <small>"Save {medal.minutes_needed(game.plan.gold_minutes)} min"</small>
+        </div>
+      </li>
+    }
+  </ul>
+}
