@@ -5,6 +5,7 @@ import ./board
 import ./cars
 import ./commentary
 import ./game
+import ./roster
 import ./scoreboard
 import ./towns { Fixture }
 
@@ -22,7 +23,7 @@ view Page() {
     <main>
       <tabs.Panel id="towns" class="stadium">
         <div class="pitch"><board.Board/><commentary.Commentary/></div>
-        <div class="stand"><scoreboard.Scoreboard/></div>
+        <div class="stand"><scoreboard.Scoreboard/><roster.Roster/></div>
       </tabs.Panel>
     </main>
     <tooltips.Tooltips/>

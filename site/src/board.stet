@@ -5,6 +5,7 @@ import ./game
 import ./geometry { Point, map_height, map_width }
 import ./pen
 import ./roads
+import ./roster
 
 const narrow_screen = "(max-width: 600px) and (orientation: portrait)"
 
@@ -42,6 +43,7 @@ pub view Board() {
   >
     <g key={game.fixture} transform={if @is_turned { "translate({map_height} 0) rotate(90)" }}>
       <roads.Roads/>
+      <roster.FollowedRoute/>
       <roads.Signs is_turned={@is_turned}/>
       <g class="fleet"><cars.Cars/></g>
       <roads.Places/>

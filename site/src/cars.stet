@@ -35,6 +35,7 @@ pub view Cars() {
     <g
       class="car crew-{game.drivers[driver].crew}"
       class.blocked={is_blocked}
+      class.followed={game.followed == driver}
       transform={spot.transform()}
     >
       <circle class="hazard" r="12"/>

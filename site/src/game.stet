@@ -16,6 +16,9 @@ pub type Play =
 pub var fixture = Fixture.little_braess
 pub var play = Play.waiting
 
+// The driver whose route is picked out on the map.
+pub var followed: Size? = none
+
 pub live plan = @fixture.town()
 pub live drivers = @plan.drivers()
 pub live usual = @plan.usual_traffic()
@@ -42,7 +45,12 @@ pub live shown = if @play is :playing(go) { go.now } else { @usual }
 pub fn visit(next: Fixture) {
   if next == @fixture { return }
   @fixture = next
+  @followed = none
   clear()
+}
+
+pub fn toggle_following(driver: Size) {
+  @followed = if @followed == driver { none } else { driver }
 }
 
 pub fn clear() { @play = :waiting }

@@ -34,3 +34,7 @@ pub fn verdict(minutes_saved: Int) -> Text {
 }
 
 pub fn average(total: Int, drivers: Size) -> Text { (F64(total) / F64(drivers)).to_fixed(1) }
+
+pub fn signed(minutes: Int) -> Text {
+  if minutes > 0 { "+{minutes}" } else if minutes < 0 { "−{-minutes}" } else { "0" }
+}

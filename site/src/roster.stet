@@ -1,0 +1,82 @@
+// A tile for each driver. It shows their trip, or what the line did to it once the score is in.
+import ./game
+import ./pose
+import ./roads { TradeIcon }
+import ./score { Outcome }
+import ./wording
+
+pub view Roster() {
+  <section class="panel" aria-label="Drivers">
+    <h2>
+      if game.final_score is none { "Each driver's minutes" } else { "Each driver's gain or loss" }
+    </h2>
+    for index, crew in game.plan.crews key index {
+      <div class="crew crew-{index}">
+        <h3><TradeIcon trade={crew.trade}/>{crew.trade.crew}</h3>
+        <div class="tiles">
+          for driver, person in game.drivers if person.crew == index key driver {
+            <Tile driver={driver}/>
+          }
+        </div>
+      </div>
+    }
+    <p class="caption">{caption()}</p>
+  </section>
+}
+
+view Tile(driver: Size) {
+  live change = game.final_score.map(final => final.trips[driver].change())
+
+  <button
+    class="plain tile {Outcome.of(@change else 0).name}"
+    class.scored={@change is not none}
+    class.stuck={is_stuck(driver)}
+    aria-label={describe(driver)}
+    aria-pressed={game.followed == driver}
+    data-tip={describe(driver)}
+    on.click={game.toggle_following(driver)}
+  >
+    if @change is some(minutes) {
+      {wording.signed(minutes)}
+    } else if not is_stuck(driver) and game.shown.trip(driver) is some(minutes) {
+      "{minutes}"
+    } else {
+      "!"
+    }
+  </button>
+}
+
+fn is_stuck(driver: Size) -> Bool { game.stranded.has(driver) or game.shown.is_blocked(driver) }
+
+fn describe(driver: Size) -> Text {
+  name = game.drivers[driver].name
+  if game.final_score is some(final) {
+    return "{name}: {final.trips[driver].before} → {final.trips[driver].after} min"
+  }
+
+  if game.stranded.has(driver) { return "{name}: no way home" }
+  minutes = game.shown.trip(driver) else return "{name}: held up by the cones"
+  "{name}: {minutes} min"
+}
+
+fn caption() -> Text {
+  driver = game.followed else return "Pick a driver to see their route."
+  route = game.shown.routes[driver]
+  key = if route == game.usual.routes[driver] { "" } else { " The old route is dotted." }
+  "{describe(driver)}, by {game.plan.street_names(route).join(", ")}.{key}"
+}
+
+// Goes on the map, over the roads.
+pub view FollowedRoute() {
+  driver = game.followed else return
+
+  <g class="trace crew-{game.drivers[driver].crew}">
+    <path class="old" d={outline(game.usual.routes[driver])}/>
+    <path class="edge" d={outline(game.shown.routes[driver])}/>
+    <path class="current" d={outline(game.shown.routes[driver])}/>
+  </g>
+}
+
+fn outline(route: [Size]) -> Text {
+  route.map(street => pose.outline(game.plan.roads[street].path)).join(" ")
+}
