@@ -5,6 +5,7 @@ import ./board
 import ./cars
 import ./commentary
 import ./game
+import ./report
 import ./roster
 import ./scoreboard
 import ./towns { Fixture }
@@ -24,6 +25,7 @@ view Page() {
       <tabs.Panel id="towns" class="stadium">
         <div class="pitch"><board.Board/><commentary.Commentary/></div>
         <div class="stand"><scoreboard.Scoreboard/><roster.Roster/></div>
+        if game.final_score is not none { <report.Report/> }
       </tabs.Panel>
     </main>
     <tooltips.Tooltips/>

@@ -15,6 +15,7 @@ pub view Scoreboard() {
         <Figures title="After" total={game.final_score?.total_after()}/>
       </div>
     </div>
+    <Tally/>
     <Medals/>
   </section>
 }
@@ -30,6 +31,21 @@ view Figures(title: Str, total: Int?) {
       if game.is_switching { "Still switching…" } else { "Draw a line" }
     </p>
   }
+}
+
+table label(outcome: Outcome) -> Str {
+  :sooner => "home sooner"
+  :same   => "the same"
+  :later  => "paid for it"
+}
+
+view Tally() {
+  <ul class="tally">
+    for outcome in Outcome.all {
+      count = if game.final_score is some(final) { "{final.count(outcome)}" } else { "–" }
+      <li class={outcome.name}><strong>{count}</strong>" {label(outcome)}"</li>
+    }
+  </ul>
 }
 
 view Medals() {

@@ -17,9 +17,14 @@ pub fn people(everyone: [Driver], chosen: [Size]) -> Text {
   list(chosen.map(driver => everyone[driver].name))
 }
 
+// Names the streets that a driver didn't use before.
+pub fn detour(plan: Town, old_route: [Size], new_route: [Size]) -> Text {
+  list(plan.street_names(new_route.filter(street => not old_route.has(street))))
+}
+
 pub fn switched(plan: Town, switch: Switch, new_route: [Size]) -> Text {
   name = plan.drivers()[switch.driver].name
-  way = list(plan.street_names(new_route.filter(street => not switch.old_route.has(street))))
+  way = detour(plan, switch.old_route, new_route)
   match switch.minutes_before {
     some(before) => "{name} spots a quicker way by {way}: {before} → {switch.minutes_after} min."
     none => "{name} meets the cones, and goes by {way}: {switch.minutes_after} min."

@@ -1,0 +1,2 @@
+.report { grid-column: 1 / -1; grid-template-columns: minmax(0, 1fr); }
+.change { color: var(--outcome); }
