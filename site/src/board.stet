@@ -6,6 +6,7 @@ import ./geometry { Point, map_height, map_width }
 import ./pen
 import ./roads
 import ./roster
+import ./scenery
 
 const narrow_screen = "(max-width: 600px) and (orientation: portrait)"
 
@@ -42,6 +43,7 @@ pub view Board() {
     on.pointercancel={pen.interrupt(event.id)}
   >
     <g key={game.fixture} transform={if @is_turned { "translate({map_height} 0) rotate(90)" }}>
+      <scenery.Scenery fixture={game.fixture}/>
       <roads.Roads/>
       <roster.FollowedRoute/>
       <roads.Signs is_turned={@is_turned}/>
