@@ -3,7 +3,6 @@
 .hazard { display: none; fill: #ffb300; }
 .blocked .hazard { display: block; }
 .followed > * { scale: 1.7; }
-.followed .body { fill: #fff; }
 
 @media (prefers-reduced-motion: no-preference) {
   .hazard { animation: blink 0.8s ease-in-out infinite; }

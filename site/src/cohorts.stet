@@ -10,22 +10,23 @@ pub data Cohort { names: Text, crew: Text, route: Text, before: Int, after: Int,
 pub Cohort is fields.Fields
 
 pub fn group(plan: Town, go: Attempt, final: Score) -> List<Cohort> {
-  var names = Map<(Size, Route, Route, Trip), List<Text>>()
+  var names = Map<(Size, Text, Trip), List<Text>>()
   for driver, person in plan.drivers() {
-    evening = (person.crew, go.before.routes[driver], go.now.routes[driver], final.trips[driver])
-    names.get_or_insert(evening, []).push(person.name)
+    route = route_news(plan, go.before.routes[driver], go.now.routes[driver])
+    names.get_or_insert((person.crew, route, final.trips[driver]), []).push(person.name)
   }
 
-  names.map(((crew, old_route, new_route, trip), members) => Cohort {
+  names.map(((crew, route, trip), members) => Cohort {
     names: members.join(", "),
     crew: plan.crews[crew].trade.crew,
-    route: if old_route == new_route {
-      "Same as before"
-    } else {
-      "Now by {wording.detour(plan, old_route, new_route)}"
-    },
+    route,
     before: trip.before,
     after: trip.after,
     change: trip.change(),
   })
+}
+
+fn route_news(plan: Town, old_route: Route, new_route: Route) -> Text {
+  if old_route == new_route { return "Same as before" }
+  "Now by {wording.detour(plan, old_route, new_route)}"
 }

@@ -21,7 +21,7 @@ h3 { display: flex; align-items: center; gap: 6px; color: var(--crew); font-size
 .trace { fill: none; stroke-linecap: round; }
 .old { stroke: var(--ink); stroke-width: 8; stroke-dasharray: 0 14; }
 .edge { stroke: var(--ink); stroke-width: 11; }
-.current { stroke: var(--crew); stroke-width: 7; }
+.current { stroke: #fff; stroke-width: 7; }
 
 @media (pointer: coarse) {
   .tile { min-height: 36px; }

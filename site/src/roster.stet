@@ -8,7 +8,11 @@ import ./wording
 pub view Roster() {
   <section class="panel" aria-label="Drivers">
     <h2>
-      if game.final_score is none { "Each driver's minutes" } else { "Each driver's gain or loss" }
+      if game.final_score is none {
+        "Each driver's minutes"
+      } else {
+        "Change in each driver's minutes"
+      }
     </h2>
     for index, crew in game.plan.crews key index {
       <div class="crew crew-{index}">
@@ -70,7 +74,7 @@ fn caption() -> Text {
 pub view FollowedRoute() {
   driver = game.followed else return
 
-  <g class="trace crew-{game.drivers[driver].crew}">
+  <g class="trace">
     <path class="old" d={outline(game.usual.routes[driver])}/>
     <path class="edge" d={outline(game.shown.routes[driver])}/>
     <path class="current" d={outline(game.shown.routes[driver])}/>

@@ -20,7 +20,7 @@ test "picking a driver draws their old and new routes, until they're picked agai
   expect tab.texts(css(".caption"))
     == ["Ada: 35 → 28 min, by Mill Lane, North Avenue. The old route is dotted."]
 
-  streets = List.filled_by(5, i => tab.attribute(css(".curb:nth-of-type({i + 1})"), "d") else "")
+  streets = List.filled_by(5, i => tab.attribute(css(":nth-child({i + 1} of .curb)"), "d") else "")
   expect tab.attribute(css(".trace .old"), "d") == "{streets[0]} {streets[4]} {streets[3]}"
   expect tab.attribute(css(".trace .current"), "d") == "{streets[0]} {streets[1]}"
 

@@ -38,7 +38,11 @@ pub fn verdict(minutes_saved: Int) -> Text {
   "A draw. The town saves no time at all."
 }
 
-pub fn average(total: Int, drivers: Size) -> Text { (F64(total) / F64(drivers)).to_fixed(1) }
+// This works in whole numbers, since a float would round 42.65 down.
+pub fn average(total: Int, drivers: Size) -> Text {
+  tenths = (20 * total + drivers) / (2 * drivers)
+  "{tenths / 10}.{tenths % 10}"
+}
 
 pub fn signed(minutes: Int) -> Text {
   if minutes > 0 { "+{minutes}" } else if minutes < 0 { "−{-minutes}" } else { "0" }
