@@ -1,6 +1,7 @@
 // Draws and animates the cars.
 import ./game
 import ./motion
+import ./roads { Upright }
 
 pub var is_paused = Window.matches_media("(prefers-reduced-motion: reduce)")
 
@@ -46,4 +47,17 @@ pub view Cars() {
       />
     </g>
   }
+  if game.latest_switcher is some(driver) {
+    <Upright at={@fleet[driver].pose(game.plan.roads).point()}>
+      <Shout key={driver} name={game.drivers[driver].name}/>
+    </Upright>
+  }
+}
+
+view Shout(name: Str) {
+  <g class="shout">
+    <circle r="18"/>
+    <path d="M 0 -12 l -6 -8 h -13 a 11 11 0 0 1 0 -22 h 38 a 11 11 0 0 1 0 22 h -13 z"/>
+    <text y="-26.5">{name}</text>
+  </g>
 }

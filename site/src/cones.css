@@ -7,6 +7,8 @@ polyline { fill: none; stroke: #b84a00; stroke-width: 3; stroke-linejoin: round;
 
 @media (prefers-reduced-motion: no-preference) {
   .cone { animation: land 0.18s ease-out; transition: transform 0.35s cubic-bezier(0.5, 0, 0.6, 1.5); }
+  .cheering .cone path { animation: wave 1.3s calc(var(--place) * 50ms) 3; }
 }
 
 @keyframes land { from { translate: 0 -12px; } }
+@keyframes wave { 18% { translate: 0 -20px; scale: 1.25; } 36% { translate: 0; scale: 1; } }

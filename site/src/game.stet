@@ -2,6 +2,7 @@
 import ./attempt { Attempt }
 import ./cone_line { ConeLine }
 import ./geometry { Point }
+import ./score { Medal }
 import ./towns { Fixture }
 import ./traffic { Stranded }
 
@@ -37,7 +38,14 @@ pub live stranded = @usual.stranded_by(@crossed)
 pub live coned_off: List<Size> = if @play is :refused(_) { [] } else { @crossed }
 
 pub live final_score = if @play is :playing(go) { go.score } else { none }
+pub live medal = Medal.earned(@final_score?.minutes_saved() else 0, @plan.gold_minutes)
 pub live is_switching = @play is :playing(_) and @final_score is none
+
+pub live latest_switcher = if @is_switching and @play is :playing(go) {
+  go.switches.last()?.driver
+} else {
+  none
+}
 
 // The traffic that's on the map.
 pub live shown = if @play is :playing(go) { go.now } else { @usual }

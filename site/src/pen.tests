@@ -17,7 +17,7 @@ test "a line shows what it would close, and closes it when it's let go" {
   wait(1s)
   expect detail(tab) == "Ada meets the cones, and goes by North Avenue: 36 min."
   expect car_counts(tab) == "16 cars, 1 car, 0 cars, 15 cars, 15 cars"
-  expect tab.count(css(".car.blocked")) == 15
+  expect tab.count(css(".car.blocked")) == 15 and tab.texts(css(".shout")) == ["Ada"]
 
   wait(10s)
   expect headline(tab) == "It helped! The town saves 112 minutes a night."

@@ -49,15 +49,13 @@ view Tally() {
 }
 
 view Medals() {
-  live earned = Medal.earned(game.final_score?.minutes_saved() else 0, game.plan.gold_minutes)
-
   <ul class="medals">
     for medal in Medal.all {
-      <li class={medal.name} class.earned={@earned == medal}>
+      <li class={medal.name} class.earned={game.medal == medal}>
         <Icon name={icons.trophy}/>
         <div>
           <strong>
-            if @earned == medal { "{medal.title}!" } else { {medal.title} }
+            if game.medal == medal { "{medal.title}!" } else { {medal.title} }
           </strong>
           <small>"Save {medal.minutes_needed(game.plan.gold_minutes)} min"</small>
         </div>

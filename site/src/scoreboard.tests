@@ -14,7 +14,7 @@ test "the score waits until nobody wants to switch" {
 
   wait(5s)
   expect tab.texts(css(".side.sooner")) == ["After 28.0 min 448 min in all"]
-  expect tab.texts(css(".earned")) == ["Gold! Save 112 min"]
+  expect tab.texts(css(".earned")) == ["Gold! Save 112 min"] and tab.count(css(".cheering")) == 1
 }
 
 test "closing the wrong street is an own goal" {
@@ -23,7 +23,7 @@ test "closing the wrong street is an own goal" {
   player.play_out(tab, [(250.0, 100.0), (250.0, 260.0)])
   expect tab.texts(css(".side.later")) == ["After 36.0 min 576 min in all"]
   expect headline(tab) == "Own goal. The town loses 16 minutes a night."
-  expect tab.count(css(".earned")) == 0
+  expect tab.count(css(".earned")) == 0 and tab.count(css(".cheering")) == 0
 }
 
 test "half of Hubbub's best line just misses silver" {
