@@ -35,7 +35,12 @@
 .masthead p { margin: 0; color: var(--muted-foreground); }
 
 .fixtures { margin: 4px 0 12px; overflow-x: auto; }
-.fixtures [aria-selected="true"] { border-color: var(--cone); }
+.fixtures [role="tab"] { display: inline-flex; flex: none; align-items: center; gap: 6px; font-weight: 700; }
+.medal { display: grid; place-items: center; width: 22px; height: 22px; border-radius: 50%; background: var(--medal); color: var(--ink); font-size: 13px; }
+.medal:empty { border: 1.5px dashed var(--avenue); }
+
+.standing { padding: 3px 10px; border-radius: 1em; background: var(--panel); font-weight: 700; white-space: nowrap; }
+.standing.gold { background: var(--medal); color: var(--ink); }
 
 /* The map is as wide as it can be while it and the commentary still fit the window's height. */
 .stadium {

@@ -8,6 +8,7 @@ import ./game
 import ./report
 import ./roster
 import ./scoreboard
+import ./season
 import ./towns { Fixture }
 
 view Page() {
@@ -18,6 +19,7 @@ view Page() {
         <h1>"The Cone League"</h1>
         <p>"Close streets with one line of cones, and get selfish drivers home sooner."</p>
       </hgroup>
+      <Standing/>
       <PauseButton/>
     </header>
     <Fixtures/>
@@ -41,7 +43,16 @@ view Fixtures() {
     selected={game.fixture}
     on.select={game.visit(value)}
   >
-    view label(fixture) { {fixture.town().name} }
+    view label(fixture) {
+      if season.medal(fixture) is some(medal) {
+        <span class="medal {medal.name}" role="img" aria-label="{medal.title} medal">
+          <Icon name={icons.trophy}/>
+        </span>
+      } else {
+        <span class="medal"></span>
+      }
+      {fixture.town().name}
+    }
   </tabs.Tabs>
 }
 
@@ -51,4 +62,12 @@ view PauseButton() {
   <button class="ghost icon" aria-label={label} data-tip={label} on.click={cars.toggle_pause()}>
     <Icon name={if cars.is_paused { icons.play } else { icons.pause }}/>
   </button>
+}
+
+view Standing() {
+  is_champion = season.gold_count == Fixture.all.size
+
+  <span class="standing" class.gold={is_champion}>
+    if is_champion { "Champion!" } else { "{season.gold_count} of {Fixture.all.size} golds" }
+  </span>
 }

@@ -2,6 +2,7 @@
 import ./attempt { Attempt }
 import ./cone_line { ConeLine }
 import ./game
+import ./season
 import ./wording
 
 data Remark { headline: Text, detail: Text }
@@ -56,9 +57,20 @@ pub view Commentary() {
       <p class="headline" role="status">{@remark.headline}</p>
       <p class="detail">{@remark.detail}</p>
     </div>
-    if game.is_switching {
-      <button on.click={game.skip_to_score()}>"Skip to the score"</button>
-    }
-    <button disabled={game.line is none} on.click={game.clear()}>"Clear"</button>
+    <Choices/>
   </div>
+}
+
+view Choices() {
+  if game.is_switching {
+    <button on.click={game.skip_to_score()}>"Skip to the score"</button>
+  }
+  if game.line is not none {
+    <button on.click={game.clear()}>"Clear"</button>
+  } else if season.best_line(game.fixture) is some(best) {
+    <button on.click={game.try_line(best)}>"My best line"</button>
+  }
+  if game.medal is some(:gold) and season.next_after(game.fixture) is some(next) {
+    <button class="primary" on.click={game.visit(next)}>"Next town"</button>
+  }
 }

@@ -20,3 +20,16 @@ test "however the pointer jumps, the line starts where it did and has no gap" (
   expect line.cones_left() == 0 or line.tip() == (moves.last() else start)
   for gap in geometry.segments(line.cones) { expect gap.start.distance_to(gap.end) < 23.0 }
 }
+
+test "any line can be read back from its code" (start: Point, moves: List<Point>) {
+  line = ConeLine.through([start] + moves)
+  expect ConeLine.from_code(line.code()) == line
+}
+
+test "a code for a line that couldn't be drawn is refused" {
+  for code in ["", "5", "5.x", "901.5", "5.5-", "5.5-50.5"] {
+    expect ConeLine.from_code(code) is none
+  }
+
+  expect ConeLine.from_code("5.5" + "-5.5".repeat(max_cones)) is none
+}

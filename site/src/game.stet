@@ -3,6 +3,7 @@ import ./attempt { Attempt }
 import ./cone_line { ConeLine }
 import ./geometry { Point }
 import ./score { Medal }
+import ./season
 import ./towns { Fixture }
 import ./traffic { Stranded }
 
@@ -88,6 +89,13 @@ pub fn try_line(laid: ConeLine) {
 
 pub fn skip_to_score() {
   if edit @play is :playing(go) { go.finish() }
+  enter_any_score()
+}
+
+fn enter_any_score() {
+  if @play is :playing(go) and go.score is some(final) {
+    season.enter(@fixture, go.line, final.minutes_saved())
+  }
 }
 
 // The first few switches are slow enough to read about, and then the pace picks up.
@@ -99,6 +107,7 @@ task take_turns {
   loop {
     await sleep(pause)
     if edit @play is :playing(go) { go.advance() }
+    enter_any_score()
     pause = max(pause - 100ms, 250ms)
   }
 }

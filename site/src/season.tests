@@ -1,0 +1,55 @@
+import test_tabs { css, wait }
+import ./player { across_the_zip, headline, open_town }
+
+with test_tabs
+
+test "a medal and its line outlast a worse line and a reload" {
+  tab = open_town("Little Braess")
+  expect not tab.is_visible("My best line")
+  player.draw(tab, across_the_zip)
+  wait(10s)
+  player.play_out(tab, [(250.0, 100.0), (250.0, 260.0)])
+  tab.reload()
+  expect tab.texts(css("[role=tab]:has(.gold)")) == ["Little Braess"]
+  expect tab.texts(css(".standing")) == ["1 of 6 golds"]
+
+  tab.click("My best line")
+  tab.click("Skip to the score")
+  expect headline(tab) == "It helped! The town saves 112 minutes a night."
+}
+
+test "a line that's cleared before its score wins nothing" {
+  tab = open_town("Little Braess")
+  player.draw(tab, across_the_zip)
+  wait(2s)
+  tab.click("Clear")
+  wait(10s)
+  expect tab.texts(css(".standing")) == ["0 of 6 golds"]
+}
+
+test "two tabs that play at once both keep their medals" {
+  (first, second) = (open_town("Little Braess"), open_town("Twin Bridges"))
+  player.draw(first, across_the_zip)
+  player.draw(second, [(540.0, 215.0), (660.0, 215.0)])
+  wait(12s)
+  first.reload()
+  expect first.texts(css(".standing")) == ["2 of 6 golds"]
+}
+
+test "gold leads on to the next town" {
+  tab = open_town("Twin Bridges")
+  expect not tab.is_visible("Next town")
+  player.play_out(tab, [(540.0, 215.0), (660.0, 215.0)])
+  tab.click("Next town")
+  expect tab.name_of(player.map()) == "Map of Hubbub"
+}
+
+test "the sixth gold wins the league" {
+  tab = open_town("Little Braess")
+  won = ["twin_bridges", "hubbub", "gridlock_sands", "frostwick", "great_snarl"].map(
+    name => `"` + name + `":{"minutes_saved":200,"line":""}`
+  )
+  tab.store(:local, "cabinet", `{"bests":{` + won.join(",") + "}}")
+  player.play_out(tab, across_the_zip)
+  expect tab.texts(css(".standing")) == ["Champion!"] and not tab.is_visible("Next town")
+}

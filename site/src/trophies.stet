@@ -1,0 +1,21 @@
+// The player's best line in each town.
+import json { Json }
+
+// `line` is a `ConeLine`'s code.
+pub data Best { minutes_saved: Int, line: Text }
+pub Best is Json
+
+pub data Cabinet { bests: Map<Text, Best> = Map() }
+pub Cabinet is Json
+
+pub fn Cabinet.minutes_saved(self, town: Str) -> Int { @bests.get(town)?.minutes_saved else 0 }
+
+pub fn Cabinet.enter(edit self, town: Str, entry: Best) {
+  // A worse line never costs the player a medal, in this town or any other.
+  claim @minutes_saved(town) == max(old @minutes_saved(town), entry.minutes_saved)
+  claim every other: Text {
+    other == town or @bests.get(other) == (old @bests).get(other)
+  }
+
+  if entry.minutes_saved > @minutes_saved(town) { @bests[town] = entry }
+}
