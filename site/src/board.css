@@ -11,6 +11,8 @@
 .map > g { pointer-events: none; }
 .map.turned { --upright: rotate(-90deg) scale(1.2); }
 
+.cursor { fill: #fff8; stroke: var(--ink); stroke-width: 3; }
+
 .town-little_braess { --ground: #c4e3a4; --leaves: #74b465; }
 .town-twin_bridges { --ground: #b9dfb8; --leaves: #5fa87c; }
 .town-hubbub { --ground: #dfdca2; --leaves: #c9a24d; }

@@ -27,6 +27,24 @@ fn point_under(event: PointerEvent) -> Point {
   Point.nearest(x * F64(map_width), y * F64(map_height))
 }
 
+fn press_key(event: KeyEvent) {
+  if event.alt or event.ctrl or event.meta { return }
+  match event.key {
+    "ArrowLeft" => nudge(-1, 0)
+    "ArrowRight" => nudge(1, 0)
+    "ArrowUp" => nudge(0, -1)
+    "ArrowDown" => nudge(0, 1)
+    "Enter" | " " => if not event.repeat { pen.start_or_finish_at_cursor() }
+    else => return
+  }
+
+  event.prevent_default()
+}
+
+fn nudge(right: Int, down: Int) {
+  if @is_turned { pen.move_cursor(down, -right) } else { pen.move_cursor(right, down) }
+}
+
 pub view Board() {
   <svg
     id="map"
@@ -37,6 +55,10 @@ pub view Board() {
     }
     role="application"
     aria-label="Map of {game.plan.name}"
+    aria-description="The arrow keys move a cursor. Enter starts a line of cones, and finishes it."
+    tabindex="0"
+    on.keydown={press_key(event)}
+    on.blur={pen.put_down()}
     on.pointerdown={if event.button == 0 { pen.press(event.id, point_under(event)) }}
     on.pointermove={pen.move(event.id, point_under(event))}
     on.pointerup={pen.release(event.id)}
@@ -50,6 +72,7 @@ pub view Board() {
       <g class="fleet"><cars.Cars/></g>
       <roads.Places/>
       <cones.Cones/>
+      if pen.cursor is some(at) { <circle class="cursor" cx={at.x} cy={at.y} r="11"/> }
     </g>
   </svg>
 }

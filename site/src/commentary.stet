@@ -57,7 +57,7 @@ pub view Commentary() {
       <p class="headline" role="status">{@remark.headline}</p>
       <p class="detail">{@remark.detail}</p>
     </div>
-    <Choices/>
+    if game.play is not :drawing(_) { <Choices/> }
   </div>
 }
 

@@ -1,4 +1,4 @@
-// Turns a drag on the map into a line of cones.
+// Turns a drag on the map, or the arrow keys, into a line of cones.
 import ./game
 import ./geometry { Point }
 
@@ -9,9 +9,16 @@ data Drag { pointer: Int, start: Point, has_begun: Bool = false }
 
 var drag: Drag? = none
 
+// Where the keyboard is pointing. It only appears once a key has been used.
+pub var cursor: Point? = none
+
+const cursor_home = Point(400, 240)
+const cursor_step = 20
+
 // A second finger is ignored, or the line would leap over to it.
 pub fn press(pointer: Int, at: Point) {
   if @drag is some(held) and held.pointer != pointer { return }
+  put_down()
   @drag = Drag { pointer, start: at }
 }
 
@@ -39,6 +46,22 @@ pub fn interrupt(pointer: Int) {
 
 // Abandons a line that's half drawn.
 pub fn put_down() {
+  @cursor = none
   @drag = none
   game.cancel_line()
+}
+
+pub fn move_cursor(east: Int, south: Int) {
+  if @drag is not none { return }
+  from = @cursor else cursor_home
+  to = Point.nearest(F64(from.x + east * cursor_step), F64(from.y + south * cursor_step))
+  @cursor = to
+  game.extend_line(to)
+}
+
+pub fn start_or_finish_at_cursor() {
+  if @drag is not none { return }
+  at = @cursor else cursor_home
+  @cursor = at
+  if game.play is :drawing(_) { game.finish_line() } else { game.start_line(at) }
 }

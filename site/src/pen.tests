@@ -105,3 +105,22 @@ test "on a phone, the map is on its side and a line still lands under the finger
   player.drag(tab, [(350.0, 260.0), (500.0, 260.0)])
   expect headline(tab) == "Closing Mill Lane…"
 }
+
+test "a line can be drawn with the keyboard" {
+  tab = open_town("Little Braess")
+  tab.press_in(map(), "enter")
+  for _ in 0..4 { tab.press("right") }
+  expect headline(tab) == "Closing The Zip…"
+  tab.press("space")
+  tab.click("Skip to the score")
+  expect headline(tab) == "It helped! The town saves 112 minutes a night."
+}
+
+test "leaving the map drops a line that the keyboard has half drawn" {
+  tab = open_town("Little Braess")
+  tab.press_in(map(), "enter")
+  tab.press("right")
+  expect tab.count(css(".cone-line")) == 1
+  tab.focus("Pause the cars")
+  expect tab.count(css(".cone-line")) == 0
+}

@@ -15,7 +15,7 @@ pub view Roads() {
 
     // A lane goes from cream to red as it fills. roads.css colors the other streets.
     jam = min(game.shown.counts[street], 18)
-    <g class="road {road.street.kind.name}" class.closed={game.coned_off.has(street)}>
+    <g class="road {road.street.kind.name}" class.closed={game.coned_off.has(Size(street))}>
       <path class="surface" d={outline} stroke="hsl({54 - 3 * jam} 82% {92 - 2 * jam}%)"/>
       <path class="markings" d={outline}/>
     </g>
@@ -37,7 +37,7 @@ pub view Signs(is_turned: Bool) {
       post.name.heading.cos() < 0.0
     }
     name_pose = if is_backward { post.name.turned_round() } else { post.name }
-    is_closed = game.coned_off.has(street)
+    is_closed = game.coned_off.has(Size(street))
     <g class="signpost" class.closed={is_closed}>
       <text class="name" transform={name_pose.transform()}>{game.plan.roads[street].name}</text>
       <Upright at={post.sign}>
