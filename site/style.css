@@ -32,7 +32,7 @@
 .masthead { display: flex; align-items: center; gap: 10px; }
 .masthead hgroup { display: flex; flex: 1; flex-flow: row wrap; align-items: baseline; gap: 0 16px; }
 .masthead h1 { font-size: 1.7rem; font-style: italic; font-weight: 900; text-transform: uppercase; }
-.masthead p { margin: 0; color: var(--muted-foreground); }
+.masthead hgroup p { margin: 0; color: var(--muted-foreground); }
 
 .fixtures { margin: 4px 0 12px; overflow-x: auto; }
 .fixtures [role="tab"] { display: inline-flex; flex: none; align-items: center; gap: 6px; font-weight: 700; }

@@ -5,6 +5,7 @@ import ./board
 import ./cars
 import ./commentary
 import ./game
+import ./guide
 import ./report
 import ./roster
 import ./scoreboard
@@ -21,12 +22,13 @@ view Page() {
       </hgroup>
       <Standing/>
       <PauseButton/>
+      <guide.Help/>
     </header>
     <Fixtures/>
     <main>
       <tabs.Panel id="towns" class="stadium">
         <div class="pitch"><board.Board/><commentary.Commentary/></div>
-        <div class="stand"><scoreboard.Scoreboard/><roster.Roster/></div>
+        <div class="stand"><scoreboard.Scoreboard/><roster.Roster/><guide.Key/></div>
         if game.final_score is not none { <report.Report/> }
       </tabs.Panel>
     </main>

@@ -1,5 +1,6 @@
 // The map, as a stack of layers.
 import ./cars
+import ./coach
 import ./cones
 import ./game
 import ./geometry { Point, map_height, map_width }
@@ -71,6 +72,8 @@ pub view Board() {
       <roads.Signs is_turned={@is_turned}/>
       <g class="fleet"><cars.Cars/></g>
       <roads.Places/>
+      <coach.Hints/>
+      <coach.Demonstration/>
       <cones.Cones/>
       if pen.cursor is some(at) { <circle class="cursor" cx={at.x} cy={at.y} r="11"/> }
     </g>

@@ -10,7 +10,7 @@ data Remark { headline: Text, detail: Text }
 live remark = match game.play {
   :waiting => Remark {
     headline: "Drag a line of cones across the streets you want to close.",
-    detail: game.plan.story,
+    detail: if game.hinted.is_empty() { game.plan.story } else { hint() },
   }
   :drawing(line) => while_drawing(line)
   :missed(_) => Remark {
@@ -26,6 +26,16 @@ live remark = match game.play {
 
 live closing = wording.list(game.plan.street_names(game.crossed))
 live stranding = "{wording.people(game.drivers, game.stranded)} would have no way home."
+
+fn hint() -> Text {
+  opening = "Gold takes {game.gold_streets.size.with_noun("street", "streets")}"
+  names = game.plan.street_names(game.hinted).join(", ")
+  if game.hinted == game.gold_streets {
+    "{opening}: {names}."
+  } else {
+    "{opening}, including {names}."
+  }
+}
 
 fn while_drawing(line: ConeLine) -> Remark {
   detail = "{line.cones_left().with_noun("cone", "cones")} left. Escape cancels."
@@ -64,6 +74,8 @@ pub view Commentary() {
 view Choices() {
   if game.is_switching {
     <button on.click={game.skip_to_score()}>"Skip to the score"</button>
+  } else if game.medal is not some(:gold) and game.hinted != game.gold_streets {
+    <button on.click={game.give_hint()}>"Hint"</button>
   }
   if game.line is not none {
     <button on.click={game.clear()}>"Clear"</button>

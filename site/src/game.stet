@@ -20,10 +20,14 @@ pub var play = Play.waiting
 
 // The driver whose route is picked out on the map.
 pub var followed: Size? = none
+var hints_given: Size = 0
 
 pub live plan = @fixture.town()
 pub live drivers = @plan.drivers()
 pub live usual = @plan.usual_traffic()
+
+pub live gold_streets = @plan.crossed_by(ConeLine.through(@plan.gold_line))
+pub live hinted: List<Size> = @gold_streets[..min(@hints_given, @gold_streets.size)]
 
 pub live line: ConeLine? = match @play {
   :waiting => none
@@ -55,11 +59,17 @@ pub fn visit(next: Fixture) {
   if next == @fixture { return }
   @fixture = next
   @followed = none
+  @hints_given = 0
   clear()
 }
 
 pub fn toggle_following(driver: Size) {
   @followed = if @followed == driver { none } else { driver }
+}
+
+pub fn give_hint() {
+  @hints_given += 1
+  clear()
 }
 
 pub fn clear() { @play = :waiting }

@@ -1,0 +1,29 @@
+// Marks on the map that show a player where to draw.
+import ./game
+import ./pose
+import ./roads { Upright }
+import ./season
+
+pub view Hints() {
+  for street in game.hinted {
+    spot = pose.middle(game.plan.roads[street].path)
+    <circle class="hint" cx={spot.x} cy={spot.y} r="19"/>
+  }
+}
+
+// The first town shows its own answer until it's been won, so that a newcomer sees the gesture.
+pub view Demonstration() {
+  if game.fixture != :little_braess or season.medal(game.fixture) is not none { return }
+  if game.play is not :waiting { return }
+
+  [start, end] = game.plan.gold_line else return
+
+  <g class="demonstration">
+    <path d="M {start.x} {start.y} L {end.x} {end.y}"/>
+    <circle cx={start.x} cy={start.y} r="11" style.--reach="{end.x - start.x}px"/>
+    <Upright at={start}>
+      <rect x="-88" y="-44" width="112" height="26" rx="13"/>
+      <text x="-32" y="-26">"Drag across"</text>
+    </Upright>
+  </g>
+}
