@@ -3,6 +3,7 @@ import ./attempt { Attempt }
 import ./cone_line { ConeLine }
 import ./game
 import ./season
+import ./sharing
 import ./wording
 
 data Remark { headline: Text, detail: Text }
@@ -76,6 +77,9 @@ view Choices() {
     <button on.click={game.skip_to_score()}>"Skip to the score"</button>
   } else if game.medal is not some(:gold) and game.hinted != game.gold_streets {
     <button on.click={game.give_hint()}>"Hint"</button>
+  }
+  if game.final_score is not none {
+    <button on.click={sharing.copy_link()}>"Share"</button>
   }
   if game.line is not none {
     <button on.click={game.clear()}>"Clear"</button>

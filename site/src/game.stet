@@ -22,6 +22,9 @@ pub var play = Play.waiting
 pub var followed: Size? = none
 var hints_given: Size = 0
 
+// A line that came in a link is someone else's work, so its medal isn't kept.
+var shared_line: ConeLine? = none
+
 pub live plan = @fixture.town()
 pub live drivers = @plan.drivers()
 pub live usual = @plan.usual_traffic()
@@ -97,13 +100,19 @@ pub fn try_line(laid: ConeLine) {
   }
 }
 
+pub fn replay_shared(place: Fixture, laid: ConeLine) {
+  visit(place)
+  @shared_line = laid
+  try_line(laid)
+}
+
 pub fn skip_to_score() {
   if edit @play is :playing(go) { go.finish() }
   enter_any_score()
 }
 
 fn enter_any_score() {
-  if @play is :playing(go) and go.score is some(final) {
+  if @play is :playing(go) and go.score is some(final) and @shared_line != go.line {
     season.enter(@fixture, go.line, final.minutes_saved())
   }
 }

@@ -1,0 +1,32 @@
+// Links that replay a line for a friend.
+import browser
+import router
+import widgets/toasts
+import ./cone_line { ConeLine }
+import ./game
+import ./towns { Fixture }
+
+task replay_linked_line {
+  code = router.query("line") else return
+  if Fixture.from_name(router.query("town") else "") is some(fixture)
+      and ConeLine.from_code(code) is some(line) {
+    game.replay_shared(fixture, line)
+    toasts.show("This line came with your link. Can you match it, or beat it?")
+  } else {
+    toasts.show("That link's line couldn't be read.", kind: :warning)
+  }
+}
+
+pub action copy_link() {
+  skip if running
+
+  line = game.line else return
+  here = window.location
+  if await Clipboard.write(
+    "{here.origin}{here.pathname}?town={game.fixture.name}&line={line.code()}"
+  ) {
+    toasts.show("Copied a link that replays this line.", kind: :success)
+  } else {
+    toasts.show("This browser wouldn't copy the link.", kind: :error)
+  }
+}
