@@ -45,7 +45,7 @@
 /* The map is as wide as it can be while it and the commentary still fit the window's height. */
 .stadium {
   display: grid;
-  grid-template-columns: minmax(0, max(600px, (100dvh - 205px) * 1.5)) minmax(330px, 1fr);
+  grid-template-columns: minmax(0, max(660px, (100dvh - 205px) * 1.5)) minmax(330px, 1fr);
   align-items: start;
   gap: 16px;
   padding: 0;
@@ -61,6 +61,8 @@
 
 @media (max-width: 600px) {
   .league { padding-inline: 12px; }
+  .fixtures { flex-wrap: wrap; gap: 0 12px; font-size: 0.8rem; }
+  .fixtures [role="tab"] { font-size: inherit; }
   .masthead img { width: 32px; }
   .masthead h1 { font-size: 1.25rem; }
   .masthead hgroup p { display: none; }

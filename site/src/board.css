@@ -8,6 +8,7 @@
   user-select: none;
   -webkit-user-select: none;
 }
+.map:focus:not(:focus-visible) { outline: none; }
 .map > g { pointer-events: none; }
 .map.turned { --upright: rotate(-90deg) scale(1.2); }
 

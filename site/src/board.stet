@@ -70,8 +70,7 @@ pub view Board() {
       <roads.Roads/>
       <roster.FollowedRoute/>
       <roads.Signs is_turned={@is_turned}/>
-      <g class="fleet"><cars.Cars/></g>
-      <roads.Places/>
+      <cars.Cars><roads.Places/></cars.Cars>
       <coach.Hints/>
       <coach.Demonstration/>
       <cones.Cones/>

@@ -7,8 +7,8 @@ pub var is_paused = Window.matches_media("(prefers-reduced-motion: reduce)")
 
 pub fn toggle_pause() { @is_paused = not @is_paused }
 
-// Each town needs its own, so draw this under a key.
-pub view Cars() {
+// Each town needs its own, so draw this under a key. The cars drive beneath its children.
+pub view Cars(children: view()) {
   var fleet = motion.set_out(game.shown, game.plan.roads)
 
   task follow_switches {
@@ -30,23 +30,26 @@ pub view Cars() {
     }
   }
 
-  for driver, car in @fleet key driver {
-    is_blocked = game.shown.is_blocked(driver)
-    spot = car.pose(game.plan.roads).moved_right(if is_blocked { 13.0 } else { 5.5 })
-    <g
-      class="car crew-{game.drivers[driver].crew}"
-      class.blocked={is_blocked}
-      class.followed={game.followed == driver}
-      transform={spot.transform()}
-    >
-      <circle class="hazard" r="12"/>
-      <rect class="body" x="-8.5" y="-4.7" width="17" height="9.4" rx="3.2"/>
-      <path
-        class="glass"
-        d="M 1.5 -3 l 2.6 -0.4 q 1.4 3.4 0 6.8 l -2.6 -0.4 z M -6 -3 h 1.6 v 6 h -1.6 z"
-      />
-    </g>
-  }
+  <g class="fleet">
+    for driver, car in @fleet key driver {
+      is_blocked = game.shown.is_blocked(driver)
+      spot = car.pose(game.plan.roads).moved_right(if is_blocked { 13.0 } else { 5.5 })
+      <g
+        class="car crew-{game.drivers[driver].crew}"
+        class.blocked={is_blocked}
+        class.followed={game.followed == driver}
+        transform={spot.transform()}
+      >
+        <circle class="hazard" r="12"/>
+        <rect class="body" x="-8.5" y="-4.7" width="17" height="9.4" rx="3.2"/>
+        <path
+          class="glass"
+          d="M 1.5 -3 l 2.6 -0.4 q 1.4 3.4 0 6.8 l -2.6 -0.4 z M -6 -3 h 1.6 v 6 h -1.6 z"
+        />
+      </g>
+    }
+  </g>
+  children()
   if game.latest_switcher is some(driver) {
     <Upright at={@fleet[driver].pose(game.plan.roads).point()}>
       <Shout key={driver} name={game.drivers[driver].name}/>

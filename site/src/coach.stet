@@ -21,9 +21,9 @@ pub view Demonstration() {
   <g class="demonstration">
     <path d="M {start.x} {start.y} L {end.x} {end.y}"/>
     <circle cx={start.x} cy={start.y} r="11" style.--reach="{end.x - start.x}px"/>
-    <Upright at={start}>
-      <rect x="-88" y="-44" width="112" height="26" rx="13"/>
-      <text x="-32" y="-26">"Drag across"</text>
+    <Upright at={end}>
+      <rect x="-56" y="18" width="112" height="26" rx="13"/>
+      <text y="36">"Drag across"</text>
     </Upright>
   </g>
 }

@@ -2,6 +2,7 @@
   display: flex;
   flex-wrap: wrap;
   align-items: center;
+  justify-content: end;
   gap: 8px;
   min-height: 74px;
   padding: 6px 16px;
@@ -12,6 +13,7 @@
 .words { flex: 1 1 300px; }
 .headline { margin: 0; font-size: 1.05rem; font-weight: 700; }
 .detail { margin: 0; color: var(--same); line-height: 1.25; }
+.last { min-width: 9.5em; }
 .foul .headline { color: var(--later); }
 
 @media (max-width: 600px) {

@@ -72,14 +72,11 @@ pub view Commentary() {
   </div>
 }
 
+// The score can arrive just as Skip is pressed, so the button that takes its place is a harmless
+// one.
 view Choices() {
-  if game.is_switching {
-    <button on.click={game.skip_to_score()}>"Skip to the score"</button>
-  } else if game.medal is not some(:gold) and game.hinted != game.gold_streets {
+  if not game.is_switching and game.medal is not some(:gold) and game.hinted != game.gold_streets {
     <button on.click={game.give_hint()}>"Hint"</button>
-  }
-  if game.final_score is not none {
-    <button on.click={sharing.copy_link()}>"Share"</button>
   }
   if game.line is not none {
     <button on.click={game.clear()}>"Clear"</button>
@@ -88,5 +85,10 @@ view Choices() {
   }
   if game.medal is some(:gold) and season.next_after(game.fixture) is some(next) {
     <button class="primary" on.click={game.visit(next)}>"Next town"</button>
+  }
+  if game.is_switching {
+    <button class="last" on.click={game.skip_to_score()}>"Skip to the score"</button>
+  } else if game.final_score is not none {
+    <button class="last" on.click={sharing.copy_link()}>"Share this line"</button>
   }
 }

@@ -38,7 +38,7 @@ view Rules() {
     <h2>"Rules of the league"</h2>
     <ol>
       <li>
-        "Drag one unbroken line, of up to {max_cones} cones. It closes each street whose middle it crosses."
+        "Drag one unbroken line, of up to {max_cones} cones. It closes each street whose center line it crosses."
       </li>
       <li>"A line that leaves anyone with no way home is refused."</li>
       <li>
@@ -48,7 +48,9 @@ view Rules() {
         "When nobody wants to switch, you score the minutes saved by all the drivers together. Gold is the best line that we know of."
       </li>
     </ol>
-    <p>"A street's sign gives the time that it takes, and how many cars have it on their route."</p>
+    <p>
+      "A street's sign gives the time that it takes, and how many cars have it on their route. A driver who joins a lane adds a minute to it, so a route that looks quicker may not be."
+    </p>
     <p>
       "With a keyboard, Tab to the map. The arrows move a cursor, and Enter starts and finishes a line."
     </p>

@@ -40,3 +40,15 @@ test "a refused line doesn't keep the last line's score" {
   player.draw(tab, across_town)
   expect tab.texts(css(".side.after")) == ["After ? Draw a line"]
 }
+
+test "pressing Skip twice doesn't lose the score" {
+  tab = open_town("Little Braess")
+  player.draw(tab, across_the_zip)
+  tab.hover("Skip to the score")
+  for _ in 0..2 {
+    tab.pointer_down()
+    tab.pointer_up()
+  }
+
+  expect tab.texts(css(".side.after")) == ["After 28.0 min 448 min in all"]
+}

@@ -6,7 +6,7 @@ with test_tabs
 test "a link replays a line for a friend, who gets no medal for it" {
   tab = open_town("Twin Bridges")
   player.play_out(tab, [(540.0, 215.0), (660.0, 215.0)])
-  tab.click("Share")
+  tab.click("Share this line")
   link = tab.copied() else panic("nothing was copied")
 
   friend = open_tab("/?{link.cut('?').1 else ""}", browser: "phone")
