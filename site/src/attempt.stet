@@ -29,6 +29,8 @@ pub fn Attempt.new(plan: Town, line: ConeLine) -> Attempt {
     result.now.routes == result.before.routes and result.score is none
   }
 
+  claim succeeds == plan.usual_traffic().stranded_by(plan.crossed_by(line)).is_empty()
+
   before = plan.usual_traffic()
   var now = before
   now.close(plan.crossed_by(line))
@@ -50,8 +52,13 @@ pub fn Attempt.advance(edit self) {
 
 pub fn Attempt.finish(edit self) {
   claim @score is not none
+  claim terminates
 
-  while @score is none { @advance() }
+  while @score is none {
+    decreases (@now.blocked_count(), @now.potential(), Int(@score is none))
+
+    @advance()
+  }
 }
 
 fn compare(before: Traffic, after: Traffic) -> Score {

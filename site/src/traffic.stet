@@ -151,7 +151,7 @@ pub fn Traffic.settle(edit self) {
   }
 }
 
-spec fn Traffic.potential(self) -> Int { potential.of_town(@streets, @counts) }
+pub spec fn Traffic.potential(self) -> Int { potential.of_town(@streets, @counts) }
 
 pub fn Traffic.blocked_count(self) -> Int { @routes.count(route => not avoids(route, @closed)) }
 
@@ -199,6 +199,11 @@ fn Traffic.reconsider(edit self, driver: Size) -> Switch? {
 fn Traffic.reroute(edit self, driver: Size, route: [Size]) -> Route {
   proved require driver < @routes.size and has_no_repeats(route)
   proved require leads(@streets, route, @commutes[driver].work, @commutes[driver].home)
+
+  // Drivers judge a route by `minutes_with`, and this shows that it's what they really get.
+  claim every street in route {
+    @street_minutes(street) == (old self).minutes_with(driver, street)
+  }
 
   old_route = replace(edit @routes[driver], route)
   @counts = List.filled_by(
