@@ -32,3 +32,10 @@ test "there's a car for each driver, which moves until it's paused" {
   wait(1s)
   expect paused_at != start and tab.attribute(first_car, "transform") == paused_at
 }
+
+test "random steps don't break the page" {
+  set_time_limit(120s)
+  tab = open_tab("/?town=hubbub&line=160.420-175.410-190.400-170.410-155.425-140.440")
+  tab.set_frame_rate(2)
+  tab.run_random_steps(60)
+}

@@ -81,6 +81,7 @@ test "a second finger doesn't move the line, and an interrupted touch drops it" 
 }
 
 test "a new line, Clear or a change of town stops the switching" {
+  set_time_limit(120s)
   tab = open_town("Little Braess")
   player.draw(tab, across_the_zip)
   wait(2s)

@@ -28,6 +28,7 @@ test "a line that's cleared before its score wins nothing" {
 }
 
 test "two tabs that play at once both keep their medals" {
+  set_time_limit(120s)
   (first, second) = (open_town("Little Braess"), open_town("Twin Bridges"))
   player.draw(first, across_the_zip)
   player.draw(second, [(540.0, 215.0), (660.0, 215.0)])

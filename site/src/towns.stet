@@ -36,7 +36,7 @@ fn little_braess() -> Town {
 fn twin_bridges() -> Town {
   var plan = Town {
     name: "Twin Bridges",
-    story: "Two shortcuts cross the river. One is a blessing, and one is a curse.",
+    story: "Two shortcuts cross the river. Closing either helps, but only one wins gold.",
     junctions: [
       Point(80, 310), Point(320, 130), Point(300, 480), Point(600, 120), Point(590, 470),
       Point(820, 290),
@@ -93,7 +93,7 @@ fn hubbub() -> Town {
 fn gridlock_sands() -> Town {
   var plan = Town {
     name: "Gridlock Sands",
-    story: "Everyone blames the shortcuts. This time, they're innocent.",
+    story: "Everyone blames the shortcuts, but you can win gold and leave them all open.",
     junctions: [
       Point(100, 100), Point(440, 85), Point(780, 100), Point(110, 310), Point(450, 300),
       Point(790, 300), Point(120, 510), Point(460, 520), Point(800, 500),

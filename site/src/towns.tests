@@ -27,3 +27,29 @@ test "a line closes each street that it crosses, however many times it does" {
   line = ConeLine.through([Point(400, 250), Point(500, 250), Point(400, 280), Point(200, 100)])
   expect plan.street_names(plan.crossed_by(line)) == ["Mill Lane", "The Zip"]
 }
+
+fn saved_by_closing(plan: Town, street: Size) -> Int {
+  var evening = plan.usual_traffic()
+  before = evening.total_minutes()
+  evening.close([street])
+  evening.settle()
+  before - evening.total_minutes()
+}
+
+fn savings_from_shortcuts(plan: Town) -> List<Int> {
+  var savings = List<Int>()
+  for street, road in plan.roads {
+    if road.street.kind == :shortcut { savings.push(saved_by_closing(plan, street)) }
+  }
+
+  savings
+}
+
+test "the towns' stories tell the truth about their shortcuts" {
+  bridges = savings_from_shortcuts(Fixture.twin_bridges.town())
+  expect bridges == [80, 138]
+
+  sands = Fixture.gridlock_sands.town()
+  closed = sands.crossed_by(ConeLine.through(sands.gold_line))
+  expect closed.all(street => sands.roads[street].street.kind != :shortcut)
+}
