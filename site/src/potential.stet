@@ -48,8 +48,9 @@ pub proof fn falls_by_the_saving(
       == time_below(minutes, left, end) - time_below(minutes, taken, end)
   }
 
+  // That sum goes over the streets by their numbers, and a trip goes over them as they're driven.
   adds_up_in_any_order(minutes, left)
-  adds_up_in_any_order(minutes, taken)
+  adds_up_in_any_order(minutes, taken)  // The same goes for the new route.
 }
 
 spec fn time(minutes: [Size], route: [Size]) -> Int {

@@ -29,6 +29,7 @@ pub fn Satnav.fastest(self, from: Junction, to: Junction) -> Way? {
   var ways = List<Way?>.filled(max_junctions, none)
   ways[from] = Way { route: [], minutes: 0 }
   loop {
+    // The search grows outward from the start, and each way that it has found is final.
     invariant ways.size == max_junctions and ways[from] is some(start) and start.minutes == 0
     invariant @are_real(ways, from) and @are_nearest(ways)
     decreases ways.count(way => way is none)
