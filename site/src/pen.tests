@@ -125,3 +125,14 @@ test "leaving the map drops a line that the keyboard has half drawn" {
   tab.focus("Pause the cars")
   expect tab.count(css(".cone-line")) == 0
 }
+
+test "on a turned map, the arrows still move the cursor the way that they point" {
+  tab = open_town("Little Braess")
+  tab.resize(390, 800)
+  tab.press_in(map(), "up")
+  start = tab.bounding_box(css(".cursor"))
+  tab.press("right")
+  tab.press("down")
+  end = tab.bounding_box(css(".cursor"))
+  expect end.x > start.x and end.y > start.y
+}

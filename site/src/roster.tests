@@ -35,3 +35,9 @@ test "a driver isn't followed into a town that's too small to have them" {
   tab.click("Little Braess")
   expect tab.count(css(".trace")) == 0 and tab.count(css(".tile")) == 16
 }
+
+test "the tiles flag just the drivers whom a line would strand" {
+  tab = open_town("Twin Bridges")
+  player.drag(tab, [(530.0, 550.0), (530.0, 400.0), (650.0, 400.0), (680.0, 520.0)])
+  expect tab.count(css(".crew-0 .stuck")) == 0 and tab.count(css(".crew-1 .stuck")) == 4
+}
