@@ -30,16 +30,43 @@
 .league { max-width: 1560px; margin: 0 auto; padding: 12px 20px 40px; }
 
 .masthead { display: flex; align-items: center; gap: 10px; }
-.masthead hgroup { display: flex; flex: 1; flex-flow: row wrap; align-items: baseline; gap: 0 16px; }
+.masthead hgroup {
+  display: flex;
+  flex: 1;
+  flex-flow: row wrap;
+  align-items: baseline;
+  gap: 0 16px;
+}
 .masthead h1 { font-size: 1.7rem; font-style: italic; font-weight: 900; text-transform: uppercase; }
 .masthead hgroup p { margin: 0; color: var(--muted-foreground); }
 
 .fixtures { margin: 4px 0 12px; overflow-x: auto; }
-.fixtures [role="tab"] { display: inline-flex; flex: none; align-items: center; gap: 6px; font-weight: 700; }
-.medal { display: grid; place-items: center; width: 22px; height: 22px; border-radius: 50%; background: var(--medal); color: var(--ink); font-size: 13px; }
+.fixtures [role="tab"] {
+  display: inline-flex;
+  flex: none;
+  align-items: center;
+  gap: 6px;
+  font-weight: 700;
+}
+.medal {
+  display: grid;
+  place-items: center;
+  width: 22px;
+  height: 22px;
+  border-radius: 50%;
+  background: var(--medal);
+  color: var(--ink);
+  font-size: 13px;
+}
 .medal:empty { border: 1.5px dashed var(--avenue); }
 
-.standing { padding: 3px 10px; border-radius: 1em; background: var(--panel); font-weight: 700; white-space: nowrap; }
+.standing {
+  padding: 3px 10px;
+  border-radius: 1em;
+  background: var(--panel);
+  font-weight: 700;
+  white-space: nowrap;
+}
 .standing.gold { background: var(--medal); color: var(--ink); }
 
 /* The map is as wide as it can be while it and the commentary still fit the window's height. */
@@ -52,8 +79,20 @@
 }
 .pitch, .stand { display: grid; grid-template-columns: minmax(0, 1fr); gap: 10px; }
 
-.panel { display: grid; gap: 8px; padding: 12px 14px; border-radius: 14px; background: var(--panel); }
-.panel h2 { color: var(--cone); font-size: 0.78rem; font-weight: 800; letter-spacing: 0.08em; text-transform: uppercase; }
+.panel {
+  display: grid;
+  gap: 8px;
+  padding: 12px 14px;
+  border-radius: 14px;
+  background: var(--panel);
+}
+.panel h2 {
+  color: var(--cone);
+  font-size: 0.78rem;
+  font-weight: 800;
+  letter-spacing: 0.08em;
+  text-transform: uppercase;
+}
 
 @media (max-width: 940px) {
   .stadium { grid-template-columns: minmax(0, 1fr); }

@@ -1,6 +1,11 @@
 .hint { fill: #fff6; stroke: #7c1fe0; stroke-width: 5; }
 
-.demonstration path { stroke: var(--ink); stroke-width: 4; stroke-dasharray: 2 10; stroke-linecap: round; }
+.demonstration path {
+  stroke: var(--ink);
+  stroke-width: 4;
+  stroke-dasharray: 2 10;
+  stroke-linecap: round;
+}
 .demonstration circle { fill: var(--cone); stroke: var(--ink); stroke-width: 2.5; }
 .demonstration rect { fill: var(--ink); }
 .demonstration text { fill: #fff; font-size: 15px; font-weight: 700; text-anchor: middle; }

@@ -6,7 +6,10 @@ polyline { fill: none; stroke: #b84a00; stroke-width: 3; stroke-linejoin: round;
 .refused .cone { transform: rotate(78deg); }
 
 @media (prefers-reduced-motion: no-preference) {
-  .cone { animation: land 0.18s ease-out; transition: transform 0.35s cubic-bezier(0.5, 0, 0.6, 1.5); }
+  .cone {
+    animation: land 0.18s ease-out;
+    transition: transform 0.35s cubic-bezier(0.5, 0, 0.6, 1.5);
+  }
   .cheering .cone path { animation: wave 1.3s calc(var(--place) * 50ms) 3; }
 }
 

@@ -38,26 +38,32 @@ view Rules() {
     <h2>"Rules of the league"</h2>
     <ol>
       <li>
-        "Drag one unbroken line, of up to {max_cones} cones. It closes each street whose center line it crosses."
+        "Drag one unbroken line, of up to {max_cones} cones. It closes each street whose center "
+        "line it crosses."
       </li>
       <li>"A line that leaves anyone with no way home is refused."</li>
       <li>
-        "Drivers who meet the cones find a way round. Then anyone who can get home strictly sooner switches route, one at a time."
+        "Drivers who meet the cones find a way round. Then anyone who can get home strictly "
+        "sooner switches route, one at a time."
       </li>
       <li>
-        "When nobody wants to switch, you score the minutes saved by all the drivers together. Gold is the best line that we know of."
+        "When nobody wants to switch, you score the minutes saved by all the drivers together. "
+        "Gold is the best line that we know of."
       </li>
     </ol>
     <p>
-      "A street's sign gives the time that it takes, and how many cars have it on their route. A driver who joins a lane adds a minute to it, so a route that looks quicker may not be."
+      "A street's sign gives the time that it takes, and how many cars have it on their route. A "
+      "driver who joins a lane adds a minute to it, so a route that looks quicker may not be."
     </p>
     <p>
-      "With a keyboard, Tab to the map. The arrows move a cursor, and Enter starts and finishes a line."
+      "With a keyboard, Tab to the map. The arrows move a cursor, and Enter starts and finishes a "
+      "line."
     </p>
     <h3>"How can closing a street help?"</h3>
     <p>
       "Drivers count their own minutes, and not the one that they add for everyone else in a lane. "
-      "In Little Braess, all 16 take the shortcut and need 35 minutes. Anyone who left it alone would need 36, so nobody does. "
+      "In Little Braess, all 16 take the shortcut and need 35 minutes. Anyone who left it alone "
+      "would need 36, so nobody does. "
       "Close it, and they split up and all get home in 28. That's Braess's paradox."
     </p>
   </div>

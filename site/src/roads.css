@@ -12,7 +12,12 @@ text { text-anchor: middle; dominant-baseline: central; fill: var(--ink); }
 .shortcut .surface { stroke: var(--shortcut); }
 .shortcut .markings { stroke: #fff; stroke-width: 3; stroke-dasharray: 0 8; stroke-linecap: round; }
 .road.closed .surface { stroke: #3a3f4b; }
-.road.closed .markings { stroke: #ffd23e66; stroke-width: var(--width); stroke-dasharray: 5 9; stroke-linecap: butt; }
+.road.closed .markings {
+  stroke: #ffd23e66;
+  stroke-width: var(--width);
+  stroke-dasharray: 5 9;
+  stroke-linecap: butt;
+}
 .junction { fill: var(--avenue); stroke: var(--ink); stroke-width: 2; }
 .island { fill: #fffc; }
 

@@ -12,7 +12,18 @@ p { margin: 0; }
 .tally strong { color: var(--outcome); font-size: 1.05rem; }
 
 .medals { display: flex; gap: 2px; margin: 0; padding: 0; list-style: none; }
-.medals li { display: flex; flex: auto; align-items: center; justify-content: center; gap: 5px; margin: 0; padding: 5px 3px; border-radius: 8px; color: var(--medal); line-height: 1.2; }
+.medals li {
+  display: flex;
+  flex: auto;
+  align-items: center;
+  justify-content: center;
+  gap: 5px;
+  margin: 0;
+  padding: 5px 3px;
+  border-radius: 8px;
+  color: var(--medal);
+  line-height: 1.2;
+}
 .medals small { display: block; color: var(--same); font-size: 0.72rem; white-space: nowrap; }
 .medals .earned { background: var(--medal); color: var(--ink); }
 .medals .earned small { color: inherit; }
