@@ -41,6 +41,15 @@ These are only tested.
 - All that the page does with the rules: its totals, averages, words and drawings, the pointer and
   the keys, saving, and links.
 
+## Where the brief is silent
+
+- Streets run both ways, and a lane takes a minute more for each route that uses it.
+- A line closes a street by crossing or touching its center line. One that closes none isn't scored.
+- Traffic can settle in more than one way, so the order is fixed. Blocked drivers go first, and then
+  the first driver on the list who can gain. Every line starts again from the town's usual evening,
+  so closing the same streets always gets the same score.
+- A line that came in a link doesn't add to your medals.
+
 ## The code
 
 The rules are in the files above, with geometry.stet, streets.stet and cone_line.stet, and have no
