@@ -15,7 +15,7 @@
   .demonstration circle { animation: swipe 2.2s ease-in-out infinite; }
 }
 
-@keyframes beckon { 50% { stroke-width: 9; } }
+@keyframes beckon { 50% { opacity: 0.4; } }
 @keyframes swipe {
   15% { translate: 0; }
   75% { translate: var(--reach); opacity: 1; }
