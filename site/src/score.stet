@@ -42,6 +42,7 @@ pub fn Medal.earned(minutes_saved: Int, gold_minutes: Int) -> Medal? {
   // Every line that helps wins something, and no other line does.
   claim (result is not none) == (minutes_saved > 0)
   claim (result is some(:gold)) == (minutes_saved >= gold_minutes)
+  claim (result is some(:silver)) == (minutes_saved < gold_minutes <= 2 * minutes_saved)
 
   Medal.all.last_where(medal => minutes_saved >= medal.minutes_needed(gold_minutes))
 }

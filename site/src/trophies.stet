@@ -17,5 +17,12 @@ pub fn Cabinet.enter(edit self, town: Str, entry: Best) {
     other == town or @bests.get(other) == (old @bests).get(other)
   }
 
+  // A saving is kept with the line that earned it, and a tie leaves the earlier line.
+  claim if entry.minutes_saved > old @minutes_saved(town) {
+    @bests.get(town) == entry
+  } else {
+    identical(self, old self)
+  }
+
   if entry.minutes_saved > @minutes_saved(town) { @bests[town] = entry }
 }
