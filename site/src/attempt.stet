@@ -25,8 +25,15 @@ pub fn Attempt.new(plan: Town, line: ConeLine) -> Attempt {
     }
   }
 
+  // Every line starts from the town's usual evening.
   claim if succeeds {
-    result.now.routes == result.before.routes and result.score is none
+    result.line == line and result.before == plan.usual_traffic()
+  }
+
+  claim if succeeds {
+    result.now.routes == result.before.routes
+      and result.switches.is_empty()
+      and result.score is none
   }
 
   claim succeeds == plan.usual_traffic().stranded_by(plan.crossed_by(line)).is_empty()

@@ -49,8 +49,17 @@ pub fn Town.add_road(
 const first_names = "Ada Bo Cleo Dev Edie Finn Gus Hana Ivo June Kofi Lena Milo Nia Otto Pia "
   + "Quinn Rosa Sami Tess Uma Vic Wren Xavi Yuki Zed Amir Bea Cal Dot Eli Fay"
 
+// Each crew's place in the town's list, once for each of its members.
+pub spec fn Town.crew_of_each_driver(self) -> [Int] {
+  claim every crew in result { 0 <= crew < @crews.size }
+
+  range_list(0, @crews.size).flat_map(crew => range_list(0, @crews[crew].size).map(_ => crew))
+}
+
 // The drivers are in the same order as the routes of the town's traffic.
 pub fn Town.drivers(self) -> List<Driver> {
+  claim result.map(driver => Int(driver.crew)) == @crew_of_each_driver()
+
   names = first_names.split(' ').list()
   var drivers = List<Driver>()
   for index, crew in @crews {
@@ -65,6 +74,9 @@ pub fn Town.drivers(self) -> List<Driver> {
 // The traffic on an evening with no cones.
 pub fn Town.usual_traffic(self) -> Traffic {
   claim result.is_settled() and result.closed.is_empty()
+  claim result.streets == @roads.map(road => road.street)
+  claim result.commutes == @crew_of_each_driver()
+    .map(crew => Commute { work: @crews[crew].work, home: @crews[crew].home })
 
   commutes = @drivers()
     .map(driver => Commute { work: @crews[driver.crew].work, home: @crews[driver.crew].home })
