@@ -38,6 +38,10 @@ pub fn Attempt.new(plan: Town, line: ConeLine) -> Attempt {
 
   claim succeeds == plan.usual_traffic().stranded_by(plan.crossed_by(line)).is_empty()
 
+  // Only a faulty town can make this panic, and no line can.
+  claim never panics except [traffic.town_is_not_connected, town.names_have_run_out]
+  claim terminates
+
   before = plan.usual_traffic()
   var now = before
   now.close(plan.crossed_by(line))
@@ -49,6 +53,7 @@ pub fn Attempt.advance(edit self) {
   claim @line == old @line and @before == old @before and @now.closed == old @now.closed
   claim (@score is not none and @now == old @now)
     or any driver: Size { traffic.is_selfish_switch(old @now, @now, driver) }
+  claim never panics
 
   if @score is not none { return }
   match @now.take_turn() {
@@ -59,6 +64,7 @@ pub fn Attempt.advance(edit self) {
 
 pub fn Attempt.finish(edit self) {
   claim @score is not none
+  claim never panics
   claim terminates
 
   while @score is none {
@@ -69,6 +75,9 @@ pub fn Attempt.finish(edit self) {
 }
 
 fn compare(before: Traffic, after: Traffic) -> Score {
+  proved require before.is_settled() and after.is_settled() and before.commutes == after.commutes
+  claim never panics
+
   Score {
     trips: List.filled_by(before.routes.size, driver => Trip {
       before: before.trip(driver) else panic("settled drivers aren't blocked"),

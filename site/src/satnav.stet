@@ -18,6 +18,8 @@ pub spec fn Satnav.time(self, route: [Size]) -> Int {
 // Returns none just when there's no open route at all.
 pub fn Satnav.fastest(self, from: Junction, to: Junction) -> Way? {
   claim terminates
+  claim never panics
+  claim if result is some(way) { way.route.size < max_junctions }
   claim if result is some(way) {
     @allows(way.route, from, to) and has_no_repeats(way.route) and way.minutes == @time(way.route)
   }
@@ -32,6 +34,7 @@ pub fn Satnav.fastest(self, from: Junction, to: Junction) -> Way? {
     // The search grows outward from the start, and each way that it has found is final.
     invariant ways.size == max_junctions and ways[from] is some(start) and start.minutes == 0
     invariant @are_real(ways, from) and @are_nearest(ways)
+    invariant are_short(ways)
     decreases ways.count(way => way is none)
 
     turn = @nearest_turn(ways) else break
@@ -62,8 +65,9 @@ fn Satnav.turn_into(self, street: Size, ways: [Way?]) -> Turn? {
 }
 
 fn Satnav.nearest_turn(self, ways: [Way?]) -> Turn? {
-  proved require ways.size == max_junctions
+  proved require ways.size == max_junctions and are_short(ways)
   claim terminates
+  claim never panics
   claim if result is some(turn) {
     @joins(turn.street, turn.from, turn.to)
       and ways[turn.to] is none
@@ -106,6 +110,16 @@ spec fn Satnav.are_real(self, ways: [Way?], from: Junction) -> Bool {
         and every street in way.route {
           ways[@streets[street].from] is not none and ways[@streets[street].to] is not none
         }
+    }
+  }
+}
+
+// A way has fewer streets than there are junctions with a way, so its minutes can't overflow.
+spec fn are_short(ways: [Way?]) -> Bool {
+  every found in ways {
+    if found is some(way) {
+      way.route.size + ways.count(other => other is none) < max_junctions
+        and 0 <= way.minutes <= way.route.size * Size.largest()
     }
   }
 }

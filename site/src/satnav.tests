@@ -19,3 +19,10 @@ test "closed streets are avoided, until there's no way left" {
   expect fastest_across([1, 4]) == Way { route: [3, 2], minutes: 9 }
   expect fastest_across([1, 4, 3]) is none
 }
+
+test "the longest and slowest route that there can be doesn't overflow" {
+  chain = List.filled_by(max_junctions - 1, from => street(from, from + 1))
+  slowest = List.filled(chain.size, Size.largest())
+  way = Satnav { streets: chain, closed: [], minutes: slowest }.fastest(0, max_junctions - 1)
+  expect way?.minutes == chain.size * Size.largest()
+}

@@ -49,6 +49,8 @@ pub fn Town.add_road(
 const first_names = "Ada Bo Cleo Dev Edie Finn Gus Hana Ivo June Kofi Lena Milo Nia Otto Pia "
   + "Quinn Rosa Sami Tess Uma Vic Wren Xavi Yuki Zed Amir Bea Cal Dot Eli Fay"
 
+pub fn names_have_run_out() -> never { panic("the town has more drivers than there are names") }
+
 // Each crew's place in the town's list, once for each of its members.
 pub spec fn Town.crew_of_each_driver(self) -> [Int] {
   claim every crew in result { 0 <= crew < @crews.size }
@@ -59,12 +61,14 @@ pub spec fn Town.crew_of_each_driver(self) -> [Int] {
 // The drivers are in the same order as the routes of the town's traffic.
 pub fn Town.drivers(self) -> List<Driver> {
   claim result.map(driver => Int(driver.crew)) == @crew_of_each_driver()
+  claim every driver in result { driver.crew < @crews.size }
 
   names = first_names.split(' ').list()
   var drivers = List<Driver>()
   for index, crew in @crews {
     for _ in 0..crew.size {
-      drivers.push(Driver { name: names[drivers.size], crew: index })
+      name = names.get(drivers.size) else names_have_run_out()
+      drivers.push(Driver { name, crew: index })
     }
   }
 

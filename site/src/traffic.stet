@@ -1,7 +1,7 @@
 // Selfish drivers on a street network. Their routes can only change through `Traffic.take_turn`.
 import ./potential
 import ./satnav { Satnav }
-import ./streets { Junction, Route, Street, avoids, has_no_repeats, leads }
+import ./streets { Junction, Route, Street, avoids, has_no_repeats, leads, max_junctions }
 
 pub data Commute { work: Junction, home: Junction }
 
@@ -25,6 +25,8 @@ pub type Traffic {
   claim every driver, route in @routes {
     leads(@streets, route, @commutes[driver].work, @commutes[driver].home) and has_no_repeats(route)
   }
+  // Routes are short, so a trip's minutes can't overflow.
+  claim every route in @routes { route.size < max_junctions }
   // Nobody is ever left without a way home.
   claim every commute in @commutes {
     any route: Route {
@@ -35,12 +37,13 @@ pub type Traffic {
 // Everyone sets out on the route that would be fastest if the town were empty.
 pub fn Traffic.new(streets: [Street], commutes: [Commute]) -> Traffic {
   claim result.streets == streets and result.commutes == commutes and result.closed.is_empty()
+  claim never panics except [town_is_not_connected]
 
   minutes = streets.map(street => Size(street.empty_minutes))
   empty_town = Satnav { streets, closed: [], minutes }
   var routes = List<Route>()
   for commute in commutes {
-    way = empty_town.fastest(commute.work, commute.home) else panic("the town isn't connected")
+    way = empty_town.fastest(commute.work, commute.home) else town_is_not_connected()
     routes.push(way.route)
   }
 
@@ -49,7 +52,13 @@ pub fn Traffic.new(streets: [Street], commutes: [Commute]) -> Traffic {
   Traffic { streets, commutes, closed: [], routes, counts }
 }
 
+pub fn town_is_not_connected() -> never { panic("the town isn't connected") }
+
 pub fn Traffic.street_minutes(self, street: Size) -> Int {
+  require street < @streets.size
+  claim never panics
+  claim 0 <= result <= Size.largest()
+
   @streets[street].minutes(@counts[street])
 }
 
@@ -57,7 +66,14 @@ pub fn Traffic.is_blocked(self, driver: Size) -> Bool { not avoids(@routes[drive
 
 // How long the driver takes to get home. It's none while they're held up by the cones.
 pub fn Traffic.trip(self, driver: Size) -> Int? {
+  require driver < @routes.size
+  claim never panics
+
   if @is_blocked(driver) { return none }
+  prove every end in 0..=@routes[driver].size {
+    0 <= @routes[driver][..end].sum(street => @street_minutes(street)) <= end * Size.largest()
+  }
+
   @routes[driver].sum(street => @street_minutes(street))
 }
 
@@ -78,6 +94,7 @@ pub fn Traffic.close(edit self, closed: [Size]) {
 
   claim if fails { identical(self, old self) } else { @closed == closed }
   claim @routes == old @routes and @streets == old @streets and @commutes == old @commutes
+  claim never panics
 
   drivers = @stranded_by(closed)
   if not drivers.is_empty() { fail Stranded { drivers } }
@@ -89,6 +106,8 @@ pub fn Traffic.stranded_by(self, closed: [Size]) -> List<Size> {
   claim every driver in 0..@commutes.size {
     result.has(driver) == not any route: Route { @is_way_home(driver, route, closed) }
   }
+
+  claim never panics
 
   minutes = List.filled(@streets.size, Size(0))
   open_town = Satnav { streets: @streets, closed, minutes }
@@ -102,6 +121,9 @@ pub fn Traffic.stranded_by(self, closed: [Size]) -> List<Size> {
 
 // What the street would take with this driver on it, if nobody else changed route.
 fn Traffic.minutes_with(self, driver: Size, street: Size) -> Size {
+  require driver < @routes.size and street < @streets.size
+  claim never panics
+
   @streets[street].minutes(@counts[street] + (if @routes[driver].has(street) { 0 } else { 1 }))
 }
 
@@ -126,6 +148,7 @@ pub fn Traffic.take_turn(edit self) -> Switch? {
   claim if result is some(switch) { is_selfish_switch(old self, self, switch.driver) }
   claim if result is not none { is_nearer_settling(old self, self) }
   claim terminates
+  claim never panics
 
   for driver in 0..@routes.size {
     if @is_blocked(driver) and @reconsider(driver) is some(switch) { return switch }
@@ -143,6 +166,7 @@ pub fn Traffic.settle(edit self) {
   claim @streets == old @streets and @commutes == old @commutes and @closed == old @closed
   claim @is_settled()
   claim terminates
+  claim never panics
 
   loop {
     decreases (@blocked_count(), @potential())
@@ -173,12 +197,14 @@ pub spec fn is_selfish_switch(before: Traffic, after: Traffic, driver: Size) -> 
 }
 
 fn Traffic.reconsider(edit self, driver: Size) -> Switch? {
+  require driver < @routes.size
   proved require driver < @routes.size
   claim @streets == old @streets and @commutes == old @commutes and @closed == old @closed
   claim if result is none { identical(self, old self) and @is_content(driver) }
   claim if result is some(switch) { is_selfish_switch(old self, self, switch.driver) }
   claim if result is not none { is_nearer_settling(old self, self) }
   claim terminates
+  claim never panics
 
   minutes = List.filled_by(@streets.size, street => @minutes_with(driver, street))
   commute = @commutes[driver]
@@ -197,7 +223,7 @@ fn Traffic.reconsider(edit self, driver: Size) -> Switch? {
 
 // Returns the route that the driver has left.
 fn Traffic.reroute(edit self, driver: Size, route: [Size]) -> Route {
-  proved require driver < @routes.size and has_no_repeats(route)
+  proved require driver < @routes.size and has_no_repeats(route) and route.size < max_junctions
   proved require leads(@streets, route, @commutes[driver].work, @commutes[driver].home)
 
   // Drivers judge a route by `minutes_with`, and this shows that it's what they really get.
