@@ -53,6 +53,19 @@ pub fn Attempt.advance(edit self) {
   claim @line == old @line and @before == old @before and @now.closed == old @now.closed
   claim (@score is not none and @now == old @now)
     or any driver: Size { traffic.is_selfish_switch(old @now, @now, driver) }
+
+  // Each switch is the next driver's, and goes on the end of the record just as it happened.
+  claim if @score is none {
+    @switches.last() is some(switch)
+      and @switches == old @switches + [switch]
+      and (old @now).is_next(switch.driver)
+      and traffic.is_selfish_switch(old @now, @now, switch.driver)
+      and switch.describes(old @now, @now)
+  } else {
+    @switches == old @switches
+  }
+
+  claim if old @score is not none { identical(self, old self) }
   claim never panics
 
   if @score is not none { return }

@@ -67,6 +67,7 @@ pub fn Traffic.is_blocked(self, driver: Size) -> Bool { not avoids(@routes[drive
 // How long the driver takes to get home. It's none while they're held up by the cones.
 pub fn Traffic.trip(self, driver: Size) -> Int? {
   require driver < @routes.size
+  claim @is_trip(driver, result)
   claim never panics
 
   if @is_blocked(driver) { return none }
@@ -75,6 +76,11 @@ pub fn Traffic.trip(self, driver: Size) -> Int? {
   }
 
   @routes[driver].sum(street => @street_minutes(street))
+}
+
+pub spec fn Traffic.is_trip(self, driver: Size, trip: Int?) -> Bool {
+  minutes = trip else return @is_blocked(driver)
+  not @is_blocked(driver) and minutes == @routes[driver].sum(street => @street_minutes(street))
 }
 
 // The minutes of everyone's routes together.
@@ -141,12 +147,25 @@ pub spec fn Traffic.is_settled(self) -> Bool {
   every driver in 0..@routes.size { @is_content(driver) }
 }
 
-// Lets one driver change route. Those who are held up by the cones go first.
+// Blocked drivers go first, and then anyone who can gain. Either way, it's the first on the list.
+pub spec fn Traffic.is_next(self, driver: Size) -> Bool {
+  if driver >= @routes.size or @is_content(driver) { return false }
+  if @is_blocked(driver) {
+    every earlier in 0..driver { not @is_blocked(earlier) }
+  } else {
+    (every other in 0..@routes.size { not @is_blocked(other) })
+      and every earlier in 0..driver { @is_content(earlier) }
+  }
+}
+
+// Lets one driver change route.
 pub fn Traffic.take_turn(edit self) -> Switch? {
   claim @streets == old @streets and @commutes == old @commutes and @closed == old @closed
   claim if result is none { identical(self, old self) and @is_settled() }
   claim if result is some(switch) { is_selfish_switch(old self, self, switch.driver) }
   claim if result is not none { is_nearer_settling(old self, self) }
+  claim if result is some(switch) { (old self).is_next(switch.driver) }
+  claim if result is some(switch) { switch.describes(old self, self) }
   claim terminates
   claim never panics
 
@@ -196,6 +215,13 @@ pub spec fn is_selfish_switch(before: Traffic, after: Traffic, driver: Size) -> 
         < before.routes[driver].sum(street => before.street_minutes(street)))
 }
 
+// What the player reads about a switch is what happened to that driver.
+pub spec fn Switch.describes(self, before: Traffic, after: Traffic) -> Bool {
+  before.routes.get(@driver) == @old_route
+    and before.is_trip(@driver, @minutes_before)
+    and after.is_trip(@driver, @minutes_after)
+}
+
 fn Traffic.reconsider(edit self, driver: Size) -> Switch? {
   require driver < @routes.size
   proved require driver < @routes.size
@@ -203,6 +229,8 @@ fn Traffic.reconsider(edit self, driver: Size) -> Switch? {
   claim if result is none { identical(self, old self) and @is_content(driver) }
   claim if result is some(switch) { is_selfish_switch(old self, self, switch.driver) }
   claim if result is not none { is_nearer_settling(old self, self) }
+  claim if result is not none { not (old self).is_content(driver) }
+  claim if result is some(switch) { switch.driver == driver and switch.describes(old self, self) }
   claim terminates
   claim never panics
 
@@ -213,8 +241,11 @@ fn Traffic.reconsider(edit self, driver: Size) -> Switch? {
 
   minutes_before = @trip(driver)
   if minutes_before is some(current) and current <= best.minutes { return none }
+  prove best.minutes == best.route.sum(street => @minutes_with(driver, street))
+  prove @is_way_home(driver, best.route, @closed) and not @is_content(driver)
   spec counts_before = @counts
   old_route = @reroute(driver, best.route)
+  prove @is_trip(driver, best.minutes)
   proof potential.falls_by_the_saving(
     @streets, counts_before, @counts, minutes, old_route, best.route,
   )

@@ -65,10 +65,33 @@ fn model_trip(streets: [Street], routes: [Route], driver: Size) -> Int {
   })
 }
 
+// Every switch that anyone would make, with blocked drivers first and the quickest routes first.
+fn model_switches(traffic: Traffic) -> List<Switch> {
+  var switches = List<Switch>()
+  for driver, commute in traffic.commutes {
+    old_route = traffic.routes[driver]
+    is_blocked = old_route.any(street => traffic.closed.has(street))
+    minutes = model_trip(traffic.streets, traffic.routes, driver)
+    minutes_before: Int? = if is_blocked { none } else { minutes }
+    for route in all_routes(traffic, [commute.work], commute.home) {
+      var routes = copy traffic.routes
+      routes[driver] = route
+      minutes_after = model_trip(traffic.streets, routes, driver)
+      if is_blocked or minutes_after < minutes {
+        switches.push(Switch { driver, old_route, minutes_before, minutes_after })
+      }
+    }
+  }
+
+  switches.sorted_by(
+    switch => (switch.minutes_before is not none, switch.driver, switch.minutes_after)
+  )
+}
+
 type Corner = Int where 0 <= it < 4
 type Short = Int where 0 <= it < 6
 
-test "in any small town, traffic settles where no other route is quicker" (
+test "in any small town, drivers switch in order until no other route is quicker" (
   extra: [(Corner, Corner, Kind, Short); 4],
   trips: [(Corner, Corner); 9],
   closed: [Short; 2],
@@ -82,7 +105,10 @@ test "in any small town, traffic settles where no other route is quicker" (
 
   var traffic = Traffic(streets, trips.map(((work, home)) => Commute { work, home }))
   traffic.close(closed.map(street => Size(street))) catch Stranded(_) { return }
-  while traffic.take_turn() is some(switch) {
+  loop {
+    expected = model_switches(traffic)
+    switch = traffic.take_turn() else break
+    expect expected.first() == switch
     expect switch.minutes_after == model_trip(streets, traffic.routes, switch.driver)
   }
 
