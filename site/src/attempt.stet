@@ -59,6 +59,7 @@ pub fn Attempt.advance(edit self) {
     @switches.last() is some(switch)
       and @switches == old @switches + [switch]
       and (old @now).is_next(switch.driver)
+      and (old @now).is_best_route(switch.driver, @now.routes[switch.driver])
       and traffic.is_selfish_switch(old @now, @now, switch.driver)
       and switch.describes(old @now, @now)
   } else {

@@ -1,5 +1,5 @@
 // Finds the fastest open route, by Dijkstra's method.
-import ./streets { Junction, Route, Street, avoids, has_no_repeats, leads, max_junctions }
+import ./streets { Junction, Route, Street, avoids, has_no_repeats, leads, max_junctions, wins_tie }
 
 // The town as one driver sees it. `minutes` has what each street would take if they used it.
 pub data Satnav { streets: [Street], closed: [Size], minutes: [Size] }
@@ -15,6 +15,10 @@ pub spec fn Satnav.time(self, route: [Size]) -> Int {
   route.sum(street => @minutes.get(street) else 0)
 }
 
+pub spec fn Satnav.has_no_instant_street(self) -> Bool {
+  every minutes in @minutes { minutes > 0 }
+}
+
 // Returns none just when there's no open route at all.
 pub fn Satnav.fastest(self, from: Junction, to: Junction) -> Way? {
   claim terminates
@@ -28,6 +32,15 @@ pub fn Satnav.fastest(self, from: Junction, to: Junction) -> Way? {
     if @allows(other, from, to) { result is some(way) and way.minutes <= @time(other) }
   }
 
+  claim every other: Route {
+    if @has_no_instant_street()
+        and @allows(other, from, to)
+        and result is some(way)
+        and way.minutes == @time(other) {
+      wins_tie(way.route, other)
+    }
+  }
+
   var ways = List<Way?>.filled(max_junctions, none)
   ways[from] = Way { route: [], minutes: 0 }
   loop {
@@ -35,6 +48,8 @@ pub fn Satnav.fastest(self, from: Junction, to: Junction) -> Way? {
     invariant ways.size == max_junctions and ways[from] is some(start) and start.minutes == 0
     invariant @are_real(ways, from) and @are_nearest(ways)
     invariant are_short(ways)
+    invariant ways[from] is some(start) and start.route.is_empty()
+    invariant if @has_no_instant_street() { @break_ties(ways) }
     decreases ways.count(way => way is none)
 
     turn = @nearest_turn(ways) else break
@@ -46,6 +61,17 @@ pub fn Satnav.fastest(self, from: Junction, to: Junction) -> Way? {
     if @allows(other, from, to) { ways[to] is some(way) and way.minutes <= @time(other) }
   } by {
     nothing_is_faster(self, ways, other, from, to)
+  }
+
+  prove every other: Route {
+    if @has_no_instant_street()
+        and @allows(other, from, to)
+        and ways[to] is some(way)
+        and way.minutes == @time(other) {
+      wins_tie(way.route, other)
+    }
+  } by {
+    wins_every_tie(self, ways, other, from, to)
   }
 
   ways[to]
@@ -78,7 +104,9 @@ fn Satnav.nearest_turn(self, ways: [Way?]) -> Turn? {
   claim every street in 0..@streets.size {
     every near: Junction, far: Junction {
       if @joins(street, near, far) and ways[near] is some(way) and ways[far] is none {
-        result is some(turn) and turn.minutes <= way.minutes + @minutes[street]
+        result is some(turn)
+          and turn.minutes <= way.minutes + @minutes[street]
+          and (turn.minutes < way.minutes + @minutes[street] or turn.street <= street)
       }
     }
   }
@@ -138,6 +166,31 @@ spec fn Satnav.are_nearest(self, ways: [Way?]) -> Bool {
   }
 }
 
+// Of the streets that would reach a junction equally soon, its way ends with the earliest listed.
+spec fn Satnav.break_ties(self, ways: [Way?]) -> Bool {
+  every street in 0..@streets.size {
+    every near: Junction, far: Junction {
+      if @joins(street, near, far)
+          and ways[near] is some(way)
+          and ways[far] is some(rival)
+          and rival.minutes == way.minutes + @minutes[street] {
+        rival.route.last() is some(last)
+          and (last < street
+            or (last == street and rival.route[..rival.route.size - 1] == way.route))
+      }
+    }
+  }
+}
+
+// The search has ended, since no open street leads out of the part that's been searched.
+spec fn Satnav.are_complete(self, ways: [Way?]) -> Bool {
+  every street in 0..@streets.size {
+    every near: Junction, far: Junction {
+      if @joins(street, near, far) and ways[near] is not none { ways[far] is not none }
+    }
+  }
+}
+
 proof fn nothing_is_faster(
   satnav: Satnav,
   ways: [Way?],
@@ -146,12 +199,7 @@ proof fn nothing_is_faster(
   to: Junction,
 ) {
   require ways.size == max_junctions and ways[from] is some(start) and start.minutes == 0
-  require satnav.are_nearest(ways)
-  require every street in 0..satnav.streets.size {
-    every near: Junction, far: Junction {
-      if satnav.joins(street, near, far) and ways[near] is not none { ways[far] is not none }
-    }
-  }
+  require satnav.are_nearest(ways) and satnav.are_complete(ways)
 
   claim if satnav.allows(route, from, to) {
     ways[to] is some(way) and way.minutes <= satnav.time(route)
@@ -165,5 +213,25 @@ proof fn nothing_is_faster(
       from,
       satnav.streets[last].other_end(to),
     )
+  }
+}
+
+proof fn wins_every_tie(satnav: Satnav, ways: [Way?], route: [Size], from: Junction, to: Junction) {
+  require ways.size == max_junctions
+    and ways[from] is some(start)
+    and start.minutes == 0
+    and start.route.is_empty()
+  require satnav.are_nearest(ways) and satnav.are_complete(ways) and satnav.break_ties(ways)
+
+  claim if satnav.allows(route, from, to)
+      and ways[to] is some(way)
+      and way.minutes == satnav.time(route) {
+    wins_tie(way.route, route)
+  }
+
+  if route.last() is some(last) and last < satnav.streets.size {
+    (rest, near) = (route[..route.size - 1], satnav.streets[last].other_end(to))
+    nothing_is_faster(satnav, ways, rest, from, near)
+    wins_every_tie(satnav, ways, rest, from, near)
   }
 }

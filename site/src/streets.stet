@@ -35,6 +35,14 @@ pub spec fn leads(streets: [Street], route: [Size], from: Junction, to: Junction
 
 pub fn avoids(route: [Size], closed: [Size]) -> Bool { route.all(street => not closed.has(street)) }
 
+// Of two equally quick routes, trace both back from their end. Where they part, the one whose
+// street is earlier in the town's list wins.
+pub spec fn wins_tie(route: [Size], other: [Size]) -> Bool {
+  last = route.last() else return true
+  rival = other.last() else return false
+  last < rival or (last == rival and wins_tie(route[..route.size - 1], other[..other.size - 1]))
+}
+
 pub spec fn has_no_repeats(route: [Size]) -> Bool {
   every later in 0..route.size {
     every earlier in 0..later { route[earlier] != route[later] }

@@ -22,6 +22,12 @@ test "streets only meet at their ends, so the map shows every junction" {
   }
 }
 
+test "every street takes some time, as the rule for ties needs" {
+  for fixture in Fixture.all {
+    expect fixture.town().roads.all(road => road.street.empty_minutes > 0)
+  }
+}
+
 test "a line closes each street that it crosses, however many times it does" {
   plan = Fixture.little_braess.town()
   line = ConeLine.through([Point(400, 250), Point(500, 250), Point(400, 280), Point(200, 100)])

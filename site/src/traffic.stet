@@ -1,7 +1,7 @@
 // Selfish drivers on a street network. Their routes can only change through `Traffic.take_turn`.
 import ./potential
 import ./satnav { Satnav }
-import ./streets { Junction, Route, Street, avoids, has_no_repeats, leads, max_junctions }
+import ./streets { Junction, Route, Street, avoids, has_no_repeats, leads, max_junctions, wins_tie }
 
 pub data Commute { work: Junction, home: Junction }
 
@@ -37,6 +37,10 @@ pub type Traffic {
 // Everyone sets out on the route that would be fastest if the town were empty.
 pub fn Traffic.new(streets: [Street], commutes: [Commute]) -> Traffic {
   claim result.streets == streets and result.commutes == commutes and result.closed.is_empty()
+  claim every driver, route in result.routes {
+    is_best_when_empty(streets, commutes[driver], route)
+  }
+
   claim never panics except [town_is_not_connected]
 
   minutes = streets.map(street => Size(street.empty_minutes))
@@ -50,6 +54,24 @@ pub fn Traffic.new(streets: [Street], commutes: [Commute]) -> Traffic {
   counts: List<Size> =
     List.filled_by(streets.size, street => routes.count(route => route.has(street)))
   Traffic { streets, commutes, closed: [], routes, counts }
+}
+
+spec fn is_best_when_empty(streets: [Street], commute: Commute, route: [Size]) -> Bool {
+  every other: Route {
+    if leads(streets, other, commute.work, commute.home) {
+      is_preferred(
+        streets,
+        route,
+        empty_minutes(streets, route),
+        other,
+        empty_minutes(streets, other),
+      )
+    }
+  }
+}
+
+spec fn empty_minutes(streets: [Street], route: [Size]) -> Int {
+  route.sum(street => if street < streets.size { Int(streets[street].empty_minutes) } else { 0 })
 }
 
 pub fn town_is_not_connected() -> never { panic("the town isn't connected") }
@@ -158,6 +180,34 @@ pub spec fn Traffic.is_next(self, driver: Size) -> Bool {
   }
 }
 
+// No open route home would be quicker for the driver, and this one wins any tie.
+pub spec fn Traffic.is_best_route(self, driver: Size, route: [Size]) -> Bool {
+  minutes = route.sum(street => @minutes_with(driver, street))
+  every other: Route {
+    if @is_way_home(driver, other, @closed) {
+      is_preferred(
+        @streets,
+        route,
+        minutes,
+        other,
+        other.sum(street => @minutes_with(driver, street)),
+      )
+    }
+  }
+}
+
+// If a street takes no time at all, a tie may go either way. None of the league's towns has one.
+spec fn is_preferred(
+  streets: [Street],
+  route: [Size],
+  minutes: Int,
+  other: [Size],
+  other_minutes: Int,
+) -> Bool {
+  if minutes != other_minutes { return minutes < other_minutes }
+  wins_tie(route, other) or any street in streets { street.empty_minutes == 0 }
+}
+
 // Lets one driver change route.
 pub fn Traffic.take_turn(edit self) -> Switch? {
   claim @streets == old @streets and @commutes == old @commutes and @closed == old @closed
@@ -165,6 +215,10 @@ pub fn Traffic.take_turn(edit self) -> Switch? {
   claim if result is some(switch) { is_selfish_switch(old self, self, switch.driver) }
   claim if result is not none { is_nearer_settling(old self, self) }
   claim if result is some(switch) { (old self).is_next(switch.driver) }
+  claim if result is some(switch) {
+    (old self).is_best_route(switch.driver, @routes[switch.driver])
+  }
+
   claim if result is some(switch) { switch.describes(old self, self) }
   claim terminates
   claim never panics
@@ -230,6 +284,7 @@ fn Traffic.reconsider(edit self, driver: Size) -> Switch? {
   claim if result is some(switch) { is_selfish_switch(old self, self, switch.driver) }
   claim if result is not none { is_nearer_settling(old self, self) }
   claim if result is not none { not (old self).is_content(driver) }
+  claim if result is not none { (old self).is_best_route(driver, @routes[driver]) }
   claim if result is some(switch) { switch.driver == driver and switch.describes(old self, self) }
   claim terminates
   claim never panics
@@ -243,6 +298,7 @@ fn Traffic.reconsider(edit self, driver: Size) -> Switch? {
   if minutes_before is some(current) and current <= best.minutes { return none }
   prove best.minutes == best.route.sum(street => @minutes_with(driver, street))
   prove @is_way_home(driver, best.route, @closed) and not @is_content(driver)
+  prove @is_best_route(driver, best.route)
   spec counts_before = @counts
   old_route = @reroute(driver, best.route)
   prove @is_trip(driver, best.minutes)

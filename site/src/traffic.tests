@@ -37,6 +37,18 @@ test "one minute is worth switching for" {
     == Switch { driver: 0, old_route: [0, 4, 3], minutes_before: 27, minutes_after: 26 }
 }
 
+test "of two equally quick routes, a driver takes the one whose last street is listed first" {
+  // The north side starts with street 0 and ends with 1, and the south side has 2 and then 3.
+  var traffic = rush_hour(1)
+  traffic.close([4])
+  traffic.settle()
+  expect traffic.routes == [[0, 1]]
+
+  // Now the north side is 0 and then 3, and the south side is 2 and then 1.
+  swapped = [diamond[0], diamond[3], diamond[2], diamond[1]]
+  expect Traffic(swapped, traffic.commutes).routes == [[2, 1]]
+}
+
 test "closing both ways out of work is refused" {
   var traffic = rush_hour(2)
   expect traffic.close([0, 2]) fails Stranded { drivers: [0, 1] }
@@ -65,9 +77,9 @@ fn model_trip(streets: [Street], routes: [Route], driver: Size) -> Int {
   })
 }
 
-// Every switch that anyone would make, with blocked drivers first and the quickest routes first.
-fn model_switches(traffic: Traffic) -> List<Switch> {
-  var switches = List<Switch>()
+// Every switch that anyone would make, and its new route, in the order that the rules prefer them.
+fn model_switches(traffic: Traffic) -> List<(Switch, Route)> {
+  var switches = List<(Switch, Route)>()
   for driver, commute in traffic.commutes {
     old_route = traffic.routes[driver]
     is_blocked = old_route.any(street => traffic.closed.has(street))
@@ -78,13 +90,18 @@ fn model_switches(traffic: Traffic) -> List<Switch> {
       routes[driver] = route
       minutes_after = model_trip(traffic.streets, routes, driver)
       if is_blocked or minutes_after < minutes {
-        switches.push(Switch { driver, old_route, minutes_before, minutes_after })
+        switches.push((Switch { driver, old_route, minutes_before, minutes_after }, route))
       }
     }
   }
 
   switches.sorted_by(
-    switch => (switch.minutes_before is not none, switch.driver, switch.minutes_after)
+    ((switch, route)) => (
+      switch.minutes_before is not none,
+      switch.driver,
+      switch.minutes_after,
+      route.reversed(),
+    )
   )
 }
 
@@ -108,7 +125,12 @@ test "in any small town, drivers switch in order until no other route is quicker
   loop {
     expected = model_switches(traffic)
     switch = traffic.take_turn() else break
-    expect expected.first() == switch
+    (best_switch, best_route) = expected[0]
+    expect switch == best_switch
+    if streets.all(street => street.empty_minutes > 0) {
+      expect traffic.routes[switch.driver] == best_route
+    }
+
     expect switch.minutes_after == model_trip(streets, traffic.routes, switch.driver)
   }
 
