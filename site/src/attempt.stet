@@ -7,12 +7,18 @@ import ./traffic { Switch, Traffic }
 pub type Attempt {
   pub readonly line: ConeLine,
   pub readonly before: Traffic,
+  // The traffic just after the cones went down.
+  start: ProofOnly<Traffic>,
   pub readonly now: Traffic,
   pub readonly switches: List<Switch> = [],
   pub readonly score: Score? = none,
 }
   claim @before.is_settled() and @before.closed.is_empty()
   claim @now.streets == @before.streets and @now.commutes == @before.commutes
+  // Nothing but the recorded turns has changed the traffic, however the attempt was played.
+  claim @start.streets == @before.streets and @start.commutes == @before.commutes
+  claim @start.routes == @before.routes and @start.closed == @now.closed
+  claim @start.after_turns(@switches.size) == @now
   // Scoring waits until nobody wants to change, and then compares each driver's own two trips.
   claim if @score is some(final) { @now.is_settled() and compares(final, @before, @now) }
 
@@ -24,6 +30,8 @@ pub fn Attempt.new(plan: Town, line: ConeLine) -> Attempt {
         == (street < plan.roads.size and line.crosses(plan.roads[street].path))
     }
   }
+
+  claim if succeeds { result.now.closed == plan.crossed_by(line) }
 
   // Every line starts from the town's usual evening.
   claim if succeeds {
@@ -45,7 +53,7 @@ pub fn Attempt.new(plan: Town, line: ConeLine) -> Attempt {
   before = plan.usual_traffic()
   var now = before
   now.close(plan.crossed_by(line))
-  Attempt { line, before, now }
+  Attempt { line, before, start: proof_only(now), now }
 }
 
 // Lets one driver switch, or else gives the score.
@@ -78,6 +86,8 @@ pub fn Attempt.advance(edit self) {
 
 pub fn Attempt.finish(edit self) {
   claim @score is not none
+  claim @line == old @line and @before == old @before and @now.closed == old @now.closed
+  claim (old @switches).is_prefix_of(@switches)
   claim never panics
   claim terminates
 
@@ -86,6 +96,19 @@ pub fn Attempt.finish(edit self) {
 
     @advance()
   }
+}
+
+// There's only one way for some closures to end, whether the player watches or skips to the score,
+// and whichever line made them.
+pub proof fn same_closures_score_alike(first: Attempt, second: Attempt) {
+  require first.before == second.before and first.now.closed == second.now.closed
+  require first.score is not none and second.score is not none
+  claim first.now == second.now and first.score == second.score
+
+  prove first.start == second.start
+
+  traffic.stays_settled(first.start, first.switches.size, second.switches.size)
+  traffic.stays_settled(first.start, second.switches.size, first.switches.size)
 }
 
 fn compare(before: Traffic, after: Traffic) -> Score {

@@ -24,6 +24,28 @@ test "a line can help the town at a few drivers' cost" {
   expect (final.count(:sooner), final.count(:same), final.count(:later)) == (16, 0, 4)
 }
 
+test "skipping at any point ends just as watching does" (
+  fixture: Fixture,
+  points: [Point; 3],
+  watched_turns: u8,
+) {
+  plan = fixture.town()
+  var watched = Attempt(plan, ConeLine.through(points)) catch traffic.Stranded(_) { return }
+  for _ in 0..Int(watched_turns % 32) { watched.advance() }
+  var skipped = copy watched
+  skipped.finish()
+  while watched.score is none { watched.advance() }
+  expect (skipped.line, skipped.switches, skipped.score)
+    == (watched.line, watched.switches, watched.score)
+
+  // gold.tests works out a saving this way, with no attempt.
+  var evening = plan.usual_traffic()
+  before = evening.total_minutes()
+  evening.close(plan.crossed_by(watched.line))
+  evening.settle()
+  expect watched.score?.minutes_saved() == before - evening.total_minutes()
+}
+
 test "a line right across town is refused" {
   line = ConeLine.through([Point(250, 20), Point(250, 580)])
   expect Attempt(Fixture.little_braess.town(), line) fails traffic.Stranded { .. }

@@ -78,6 +78,7 @@ pub fn Town.drivers(self) -> List<Driver> {
 // The traffic on an evening with no cones.
 pub fn Town.usual_traffic(self) -> Traffic {
   claim result.is_settled() and result.closed.is_empty()
+  claim Traffic(result.streets, result.commutes).leads_to(result)
   claim result.streets == @roads.map(road => road.street)
   claim result.commutes == @crew_of_each_driver()
     .map(crew => Commute { work: @crews[crew].work, home: @crews[crew].home })
@@ -93,6 +94,9 @@ pub fn Town.crossed_by(self, line: ConeLine) -> List<Size> {
   claim every street: Size {
     result.has(street) == (street < @roads.size and line.crosses(@roads[street].path))
   }
+
+  // They're in the town's order, so it doesn't matter in which order the line meets them.
+  claim every i in 1..result.size { result[i - 1] < result[i] }
 
   var crossed = List<Size>()
   for street, road in @roads {

@@ -234,17 +234,43 @@ pub fn Traffic.take_turn(edit self) -> Switch? {
   none
 }
 
+// `take_turn` in a form that a claim can call. It's optional so that a proof needn't show that it
+// returns.
+pub fn Traffic.after_turn(self) -> Traffic? {
+  claim terminates
+  claim never panics
+
+  var next = copy self
+  _ = next.take_turn()
+  next
+}
+
+pub spec fn Traffic.after_turns(self, turns: Int) -> Traffic? {
+  if turns <= 0 { return self }
+  (try @after_turns(turns - 1)).after_turn()
+}
+
+spec data Turns { count: Int }
+
+pub spec fn Traffic.leads_to(self, later: Traffic) -> Bool {
+  any turns: Turns { turns.count >= 0 and @after_turns(turns.count) == later }
+}
+
 // Takes turns until nobody wants to change, which always happens.
 pub fn Traffic.settle(edit self) {
   claim @streets == old @streets and @commutes == old @commutes and @closed == old @closed
   claim @is_settled()
+  claim (old self).leads_to(self)
   claim terminates
   claim never panics
 
+  spec var turns = Turns { count: 0 }
   loop {
+    invariant turns.count >= 0 and (old self).after_turns(turns.count) == self
     decreases (@blocked_count(), @potential())
 
     if @take_turn() is none { return }
+    spec turns = Turns { count: turns.count + 1 }
   }
 }
 
@@ -324,4 +350,15 @@ fn Traffic.reroute(edit self, driver: Size, route: [Size]) -> Route {
     street => @counts[street] - Int(old_route.has(street)) + Int(route.has(street)),
   )
   old_route
+}
+
+pub proof fn stays_settled(start: Traffic, turns: Int, more_turns: Int) {
+  claim if 0 <= turns <= more_turns
+      and start.after_turns(turns) is some(settled)
+      and settled.is_settled()
+      and start.after_turns(more_turns) is some(later) {
+    later == settled
+  }
+
+  if 0 <= turns < more_turns { stays_settled(start, turns, more_turns - 1) }
 }
