@@ -33,3 +33,9 @@ test "a code for a line that couldn't be drawn is refused" {
 
   expect ConeLine.from_code("5.5" + "-5.5".repeat(max_cones)) is none
 }
+
+test "a code's cones may be 23 apart, and no more" {
+  expect ConeLine.from_code("0.0-23.0-39.16") is not none
+  expect ConeLine.from_code("0.0-23.1") is none
+  expect ConeLine.from_code("0.0-23.0-40.16") is none
+}

@@ -19,12 +19,12 @@ pub fn Point.distance_to(self, other: Point) -> F64 {
   F64(across * across + down * down).sqrt()
 }
 
-// Returns the point that's `distance` along the way to the target, or the target if that's nearer.
-pub fn Point.toward(self, target: Point, distance: F64) -> Point {
-  gap = @distance_to(target)
-  if gap <= distance { return target }
-  share = distance / gap
-  Point.nearest(F64(@x) + F64(target.x - @x) * share, F64(@y) + F64(target.y - @y) * share)
+pub fn Point.moved(self, across: F64, down: F64) -> Point {
+  require across.abs() <= F64(map_width), down.abs() <= F64(map_height)
+  claim F64(result.x - @x).abs() <= across.abs() + 0.501
+  claim F64(result.y - @y).abs() <= down.abs() + 0.501
+
+  Point.nearest(F64(@x) + across, F64(@y) + down)
 }
 
 pub data Segment { start: Point, end: Point }
