@@ -74,7 +74,11 @@ fn step_along(across: Int, down: Int) -> (F64, F64)? {
   (F64(across) * share, F64(down) * share)
 }
 
-pub fn ConeLine.crosses(self, path: [Point]) -> Bool { geometry.paths_meet(@cones, path) }
+pub fn ConeLine.crosses(self, path: [Point]) -> Bool {
+  claim result == geometry.paths_intersect(@cones, path)
+
+  geometry.paths_meet(@cones, path)
+}
 
 // The line as text that can be saved or put in a link, such as "10.20-32.20".
 pub fn ConeLine.code(self) -> Text { @cones.map(cone => "{cone.x}.{cone.y}").join("-") }

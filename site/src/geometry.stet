@@ -1,4 +1,5 @@
 // Places on the map. They're whole numbers, so whether two lines meet is decided exactly.
+part proofs/geometry
 
 pub const map_width = 900
 pub const map_height = 600
@@ -45,8 +46,34 @@ fn Segment.separates_ends_of(self, other: Segment) -> Bool {
   @side_of(other.start) * @side_of(other.end) < 0
 }
 
+// A place that's `first / whole` of the way along one segment, and `second / whole` along another.
+spec data Meeting { first: Int, second: Int, whole: Int }
+
+// The segments share a point, which needn't be at whole numbers.
+pub spec fn intersect(a: Segment, b: Segment) -> Bool {
+  any at: Meeting { coincide(a, b, at) }
+}
+
+spec fn coincide(a: Segment, b: Segment, at: Meeting) -> Bool {
+  at.whole > 0
+    and 0 <= at.first <= at.whole
+    and 0 <= at.second <= at.whole
+    and blend(a.start.x, a.end.x, at.first, at.whole)
+      == blend(b.start.x, b.end.x, at.second, at.whole)
+    and blend(a.start.y, a.end.y, at.first, at.whole)
+      == blend(b.start.y, b.end.y, at.second, at.whole)
+}
+
+// The number that's `part / whole` of the way from `start` to `end`, times `whole`.
+spec fn blend(start: Int, end: Int, part: Int, whole: Int) -> Int {
+  start * (whole - part) + end * part
+}
+
 // Touching counts, or a line could slip through the joint between two pieces of a street.
 pub fn Segment.meets(self, other: Segment) -> Bool {
+  claim result == intersect(self, other)
+
+  proof meeting_is_intersecting(self, other)
   if @separates_ends_of(other) and other.separates_ends_of(self) { return true }
   @has(other.start) or @has(other.end) or other.has(@start) or other.has(@end)
 }
@@ -56,7 +83,20 @@ pub fn segments(path: [Point]) -> List<Segment> {
   List.filled_by(max(path.size - 1, 0), i => Segment { start: path[i], end: path[i + 1] })
 }
 
+pub spec fn paths_intersect(first: [Point], second: [Point]) -> Bool {
+  any i in 0..first.size - 1 {
+    any j in 0..second.size - 1 {
+      intersect(
+        Segment { start: first[i], end: first[i + 1] },
+        Segment { start: second[j], end: second[j + 1] },
+      )
+    }
+  }
+}
+
 pub fn paths_meet(first: [Point], second: [Point]) -> Bool {
+  claim result == paths_intersect(first, second)
+
   others = segments(second)
   segments(first).any(segment => others.any(other => segment.meets(other)))
 }

@@ -11,6 +11,12 @@ test "a line can't slip through the joint between two pieces" {
   expect paths_meet([Point(200, 50), Point(200, 100), Point(200, 150)], street)
 }
 
+test "the narrowest miss across the whole map is still a miss" {
+  diagonal = [Point(0, 0), Point(899, 600)]
+  expect not paths_meet([Point(900, 0), Point(451, 301)], diagonal)
+  expect paths_meet([Point(900, 0), Point(448, 299)], diagonal)
+}
+
 test "fewer than two points aren't a line" {
   expect not paths_meet([], street)
   expect not paths_meet([Point(150, 100)], street)
