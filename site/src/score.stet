@@ -16,7 +16,13 @@ pub data Score { trips: List<Trip> }
 
 pub fn Score.total_before(self) -> Int { @trips.sum(trip => trip.before) }
 pub fn Score.total_after(self) -> Int { @trips.sum(trip => trip.after) }
-pub fn Score.minutes_saved(self) -> Int { @total_before() - @total_after() }
+
+pub fn Score.minutes_saved(self) -> Int {
+  // Every driver counts, including those who lose time.
+  claim result == @trips.sum(trip => trip.before - trip.after)
+
+  @total_before() - @total_after()
+}
 
 pub fn Score.count(self, outcome: Outcome) -> Int {
   @trips.count(trip => Outcome.of(trip.change()) == outcome)

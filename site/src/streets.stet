@@ -11,10 +11,21 @@ pub type Kind = avenue | lane | shortcut
 pub data Street { from: Junction, to: Junction, kind: Kind, empty_minutes: u8 }
 
 pub fn Street.minutes(self, cars: Size) -> Int {
+  claim if cars == 0 or @kind != :lane { result == @empty_minutes }
+
   Int(@empty_minutes) + (if @kind == :lane { cars } else { 0 })
 }
 
+pub proof fn each_car_slows_a_lane_by_a_minute(street: Street, cars: Size) {
+  claim if street.kind == :lane and cars > 0 {
+    street.minutes(cars) == street.minutes(cars - 1) + 1
+  }
+}
+
 pub fn Street.other_end(self, end: Junction) -> Junction {
+  claim if end == @from { result == @to }
+  claim if end == @to { result == @from }
+
   if end == @from { @to } else { @from }
 }
 
@@ -33,7 +44,11 @@ pub spec fn leads(streets: [Street], route: [Size], from: Junction, to: Junction
     and leads(streets, route[..route.size - 1], from, streets[last].other_end(to))
 }
 
-pub fn avoids(route: [Size], closed: [Size]) -> Bool { route.all(street => not closed.has(street)) }
+pub fn avoids(route: [Size], closed: [Size]) -> Bool {
+  claim result == not any street in closed { route.has(street) }
+
+  route.all(street => not closed.has(street))
+}
 
 // Of two equally quick routes, trace both back from their end. Where they part, the one whose
 // street is earlier in the town's list wins.

@@ -78,13 +78,20 @@ pub fn town_is_not_connected() -> never { panic("the town isn't connected") }
 
 pub fn Traffic.street_minutes(self, street: Size) -> Int {
   require street < @streets.size
-  claim never panics
+  claim result == @streets[street].minutes(@routes.count(route => route.has(street)))
   claim 0 <= result <= Size.largest()
+  claim never panics
 
   @streets[street].minutes(@counts[street])
 }
 
-pub fn Traffic.is_blocked(self, driver: Size) -> Bool { not avoids(@routes[driver], @closed) }
+pub fn Traffic.is_blocked(self, driver: Size) -> Bool {
+  require driver < @routes.size
+  claim result == any street in @routes[driver] { @closed.has(street) }
+  claim never panics
+
+  not avoids(@routes[driver], @closed)
+}
 
 // How long the driver takes to get home. It's none while they're held up by the cones.
 pub fn Traffic.trip(self, driver: Size) -> Int? {
