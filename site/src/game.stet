@@ -58,6 +58,13 @@ pub live latest_switcher = if @is_switching and @play is :playing(go) {
 // The traffic that's on the map.
 pub live shown = if @play is :playing(go) { go.now } else { @usual }
 
+// The attempt that's being scored is for the town and the closures that the page shows.
+tested claim if @play is :playing(go) {
+  go.before == @usual and go.now.closed == @coned_off and not @coned_off.is_empty()
+}
+
+tested claim if @play is :refused(_) { not @stranded.is_empty() }
+
 pub fn visit(next: Fixture) {
   if next == @fixture { return }
   @fixture = next

@@ -19,6 +19,11 @@ test "a line shows what it would close, and closes it when it's let go" {
   expect car_counts(tab) == "16 cars, 1 car, 0 cars, 15 cars, 15 cars"
   expect tab.count(css(".car.blocked")) == 15 and tab.texts(css(".shout")) == ["Ada"]
 
+  // Ada has left Pudding Lane, so it takes Bo 16 minutes after South Avenue's 19.
+  wait(1s)
+  expect detail(tab) == "Bo meets the cones, and goes by South Avenue: 35 min."
+  expect tab.texts(css(".shout")) == ["Bo"]
+
   wait(10s)
   expect headline(tab) == "It helped! The town saves 112 minutes a night."
   expect detail(tab) == "You closed The Zip. After 16 switches, nobody can do better alone."

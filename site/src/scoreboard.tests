@@ -52,3 +52,17 @@ test "pressing Skip twice doesn't lose the score" {
 
   expect tab.texts(css(".side.after")) == ["After 28.0 min 448 min in all"]
 }
+
+test "skipping partway gives the score and the report that watching does" {
+  set_time_limit(120s)
+  (watcher, skipper) = (open_town("Hubbub"), open_town("Hubbub"))
+  player.draw(watcher, [(90.0, 365.0), (440.0, 365.0)])
+  player.draw(skipper, [(90.0, 365.0), (440.0, 365.0)])
+  wait(3s)
+  skipper.click("Skip to the score")
+  wait(15s)
+  expect headline(watcher) == "It helped! The town saves 81 minutes a night."
+  for part in [css(".side"), css(".detail"), css(".signpost"), css(".report tbody tr")] {
+    expect skipper.texts(part) == watcher.texts(part)
+  }
+}

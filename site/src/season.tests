@@ -18,6 +18,16 @@ test "a medal and its line outlast a worse line and a reload" {
   expect headline(tab) == "It helped! The town saves 112 minutes a night."
 }
 
+test "a better line takes the place of the one that was kept" {
+  tab = open_town("Hubbub")
+  player.play_out(tab, [(100.0, 450.0), (220.0, 380.0)])
+  player.play_out(tab, [(90.0, 365.0), (440.0, 365.0)])
+  tab.click("Clear")
+  tab.click("My best line")
+  tab.click("Skip to the score")
+  expect headline(tab) == "It helped! The town saves 81 minutes a night."
+}
+
 test "a line that's cleared before its score wins nothing" {
   tab = open_town("Little Braess")
   player.draw(tab, across_the_zip)

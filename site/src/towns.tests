@@ -22,6 +22,16 @@ test "streets only meet at their ends, so the map shows every junction" {
   }
 }
 
+test "each street is drawn between the junctions that its drivers use" {
+  for fixture in Fixture.all {
+    plan = fixture.town()
+    for road in plan.roads {
+      expect road.path.first() == plan.junctions[road.street.from]
+      expect road.path.last() == plan.junctions[road.street.to]
+    }
+  }
+}
+
 test "every street takes some time, as the rule for ties needs" {
   for fixture in Fixture.all {
     expect fixture.town().roads.all(road => road.street.empty_minutes > 0)
