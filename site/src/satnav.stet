@@ -47,8 +47,7 @@ pub fn Satnav.fastest(self, from: Junction, to: Junction) -> Way? {
     // The search grows outward from the start, and each way that it has found is final.
     invariant ways.size == max_junctions and ways[from] is some(start) and start.minutes == 0
     invariant @are_real(ways, from) and @are_nearest(ways)
-    invariant are_short(ways)
-    invariant ways[from] is some(start) and start.route.is_empty()
+    invariant are_short(ways)  // So no sum overflows.
     invariant if @has_no_instant_street() { @break_ties(ways) }
     decreases ways.count(way => way is none)
 

@@ -338,6 +338,13 @@ fn Traffic.reconsider(edit self, driver: Size) -> Switch? {
   proof potential.falls_by_the_saving(
     @streets, counts_before, @counts, minutes, old_route, best.route,
   )
+
+  // These two are the halves of `is_nearer_settling`, whose proof is slow without them.
+  prove @blocked_count() == (old self).blocked_count() - Int(minutes_before is none)
+  prove if minutes_before is some(current) {
+    (old self).potential() - @potential() == current - best.minutes
+  }
+
   Switch { driver, old_route, minutes_before, minutes_after: best.minutes }
 }
 

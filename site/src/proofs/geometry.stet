@@ -24,7 +24,7 @@ proof fn meeting_is_intersecting(a: Segment, b: Segment) {
 
   if cross(a, b) { crossing_segments_intersect(a, b) }
   touching_segments_intersect(a, b)
-  touching_segments_intersect(b, a)
+  touching_segments_intersect(b, a)  // The end that touches may be either segment's.
   prove every at: Meeting {
     if coincide(a, b, at) { cross(a, b) or touch(a, b) }
   } by {
@@ -97,7 +97,7 @@ proof fn no_meeting_is_missed(a: Segment, b: Segment, at: Meeting) {
     has_what_it_reaches(a, b.end, at.first, at.whole)
   } else {
     swapped = Meeting { first: at.second, second: at.first, whole: at.whole }
-    separates_or_touches(a, b, at)
+    separates_or_touches(a, b, at)  // To cross, each has to separate the other's ends.
     separates_or_touches(b, a, swapped)
   }
 }
@@ -107,14 +107,6 @@ proof fn has_what_it_reaches(segment: Segment, point: Point, part: Int, whole: I
   claim segment.has(point)
 
   prove segment.area_with(point) * whole == 0
-
-  blend_is_between(segment.start.x, segment.end.x, part, whole)
-  blend_is_between(segment.start.y, segment.end.y, part, whole)
-}
-
-proof fn blend_is_between(start: Int, end: Int, part: Int, whole: Int) {
-  require 0 <= part <= whole
-  claim min(start, end) * whole <= blend(start, end, part, whole) <= max(start, end) * whole
 }
 
 proof fn separates_or_touches(a: Segment, b: Segment, at: Meeting) {
@@ -122,7 +114,6 @@ proof fn separates_or_touches(a: Segment, b: Segment, at: Meeting) {
   claim a.separates_ends_of(b) or touch(a, b)
 
   areas_balance(a, b, at)
-  balance_needs_both_signs(a.area_with(b.start), a.area_with(b.end), at.second, at.whole)
   if a.area_with(b.start) == 0 {
     spans_overlap(a.start.x, a.end.x, b.start.x, b.end.x, at)
     spans_overlap(a.start.y, a.end.y, b.start.y, b.end.y, at)
@@ -135,11 +126,6 @@ proof fn areas_balance(a: Segment, b: Segment, at: Meeting) {
   claim blend(a.area_with(b.start), a.area_with(b.end), at.second, at.whole) == 0
 }
 
-proof fn balance_needs_both_signs(start: Int, end: Int, part: Int, whole: Int) {
-  require 0 < part < whole and blend(start, end, part, whole) == 0
-  claim start < 0 < end or end < 0 < start or (start == 0 and end == 0)
-}
-
 spec fn overlap(a_start: Int, a_end: Int, b_start: Int, b_end: Int) -> Bool {
   min(a_start, a_end) <= max(b_start, b_end) and min(b_start, b_end) <= max(a_start, a_end)
 }
@@ -148,9 +134,6 @@ proof fn spans_overlap(a_start: Int, a_end: Int, b_start: Int, b_end: Int, at: M
   require at.whole > 0 and 0 <= at.first <= at.whole and 0 <= at.second <= at.whole
   require blend(a_start, a_end, at.first, at.whole) == blend(b_start, b_end, at.second, at.whole)
   claim overlap(a_start, a_end, b_start, b_end)
-
-  blend_is_between(a_start, a_end, at.first, at.whole)
-  blend_is_between(b_start, b_end, at.second, at.whole)
 }
 
 proof fn overlap_on_a_line_has_an_end(a: Segment, b: Segment) {
@@ -163,11 +146,12 @@ proof fn overlap_on_a_line_has_an_end(a: Segment, b: Segment) {
   if a.start.x == a.end.x {
     prove b.start.x == a.start.x and b.end.x == a.start.x
   } else if is_between(b.start.x, a.start.x, a.end.x) {
+    // The line isn't upright, so x alone says where a point is on it.
     has_what_it_spans(a, b.start)
   } else if is_between(b.end.x, a.start.x, a.end.x) {
     has_what_it_spans(a, b.end)
   } else {
-    has_what_it_spans(b, a.start)
+    has_what_it_spans(b, a.start)  // Neither of b's ends is on a, so b covers all of a.
   }
 }
 
@@ -183,7 +167,4 @@ proof fn has_what_it_spans(segment: Segment, point: Point) {
   require segment.start.x != segment.end.x and segment.area_with(point) == 0
   require is_between(point.x, segment.start.x, segment.end.x)
   claim segment.has(point)
-
-  (part, whole) = (point.x - segment.start.x, segment.end.x - segment.start.x)
-  has_what_it_reaches(segment, point, part.abs(), whole.abs())
 }
