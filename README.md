@@ -8,7 +8,7 @@ switch routes one at a time until none can do better alone. The scoreboard then 
 saved, and who paid for it. Pick a driver's tile to see their old and new routes. With a keyboard,
 Tab to the map, move with the arrows, and press Enter to start and finish. Escape cancels a line.
 
-Any saving wins bronze, half of the best known saving wins silver, and all of it wins gold. The
+Any saving wins bronze, half of the best possible saving wins silver, and all of it wins gold. The
 browser keeps your best line in each town, and "Share this line" copies a link that replays one.
 
     stet run --watch                  # serves the page, and needs Node 22.15 or later
@@ -20,26 +20,47 @@ It's written in Stet, whose pages are experimental. It has only been tried in Ch
 
 ## The rules that it keeps
 
-These are proved, for any town and any line. The proofs are about calls that don't panic.
+These are proved, for any town and any line.
 
 | Rule | In site/src |
 |-|-|
-| A turn changes one driver's route, and only to a strictly shorter trip. Any open route counts as shorter than one through the cones. | traffic.stet |
-| There's no score until nobody is blocked and nobody has a quicker open route of any kind. The score then holds each driver's own trips, before and after. | attempt.stet, traffic.stet, satnav.stet |
-| Street counts always match the drivers' routes, and each route leads from work to home. | traffic.stet |
+| A line has 1 to 40 cones, each within 23 of the one before, on a map that's 900 wide. That goes for one from a link too. | cone_line.stet |
+| The closed streets are just those whose center line shares a point with the line. | attempt.stet, town.stet, geometry.stet |
 | A line is refused if it leaves anyone with no way home, and only then. | attempt.stet, traffic.stet |
+| Every line starts from the town's usual evening. That has the town's own streets and drivers, who set out on the routes that are quickest when empty and take turns until they've settled. | attempt.stet, town.stet, traffic.stet |
+| A turn changes one driver's route, and only to a strictly shorter trip. Any open route counts as shorter than one through the cones. | traffic.stet |
+| Turns go in the order that's given below. The driver takes their quickest open route, and breaks a tie as below. | attempt.stet, traffic.stet, satnav.stet |
+| Each switch is recorded with the driver who made it, the route that they left, and their minutes before and after. | attempt.stet, traffic.stet |
+| Street counts always match the drivers' routes, and each route leads from work to home. | traffic.stet |
+| A lane takes a minute more for each car, and no other street is slowed. | streets.stet, traffic.stet |
 | The switching never goes on forever. | potential.stet, attempt.stet |
-| The closed streets are just those that the line is found to cross. | attempt.stet, town.stet |
-| Any saving earns a medal, and nothing else does. Entering a worse line never lowers a town's best. | score.stet, trophies.stet |
+| There's no score until nobody is blocked and nobody has a quicker open route of any kind. The score then holds each driver's own trips, before and after, and the saving counts them all. | attempt.stet, traffic.stet, satnav.stet, score.stet |
+| Closing the same streets always gets the same score, whether you watch or skip to it. Skipping keeps the line, the closed streets, the traffic before and the switches so far. | attempt.stet |
+| Laying cones, closing streets, switching and working out each driver's trips never panic. | cone_line.stet, attempt.stet |
+| Any saving earns a medal, and nothing else does. Silver takes half of gold's saving, and gold takes all of it. | score.stet |
+| Entering a line never lowers a town's best. The best saving is kept with the line that it was entered with, and a tie keeps the earlier one. | trophies.stet |
+
+This is where the proofs stop.
+
+- Setting up a town panics if someone has no way home even without cones, or if it has more than 32
+  drivers. Both are checked as it runs, and tests set up all six towns.
+- The rule for ties needs every street to take at least a minute. That's tested for the six towns.
+- The claims about totals, medals, best lines and reading a link cover only calls that don't panic.
+  Nothing is proved about panics in the page's own code.
+- No proof covers which values the page gives to the rules, or what it does with their answers.
 
 These are only tested.
 
-- Finding whether a line crosses a street, and laying the cones without a gap.
-- How long a street takes for a given number of cars. Settled traffic is also compared with a model
-  that tries every route.
-- That each town's gold can be won. Nothing here shows that no line does better.
-- All that the page does with the rules: its totals, averages, words and drawings, the pointer and
-  the keys, saving, and links.
+- That each town's gold can be won, and that no line beats it. gold.tests searches every set of
+  streets, whether or not a line could close it, and skips only those that strand someone or that a
+  lower bound rules out. The bound is argued in a comment, and tested on every set in three towns.
+- That the cones head straight for the pointer, evenly spaced, and that a line reads back from its code.
+- That each street is drawn between its own junctions, and meets no other away from its ends.
+- That the page plays the line and the town that it shows, and enters each score with its own line.
+- All else that the page does with the rules: its totals, averages, words and drawings, the pointer
+  and the keys, saving, and links.
+
+Each turn is also compared with a model that tries every route, in small generated towns.
 
 ## Where the brief is silent
 
@@ -48,12 +69,14 @@ These are only tested.
 - Traffic can settle in more than one way, so the order is fixed. Blocked drivers go first, and then
   the first driver on the list who can gain. Every line starts again from the town's usual evening,
   so closing the same streets always gets the same score.
+- If two routes are equally quick, trace both back from home. Where they part, the driver takes the
+  one whose street comes first in the town's list in towns.stet.
 - A line that came in a link doesn't add to your medals.
 
 ## The code
 
-The rules are in the files above, with geometry.stet, streets.stet and cone_line.stet, and have no
-vars or views. towns.stet has the maps. game.stet, pen.stet and season.stet hold the state, and
+The rules are in the files in the table, and have no vars or views. The lemmas about crossing are in
+site/src/proofs. towns.stet has the maps. game.stet, pen.stet and season.stet hold the state, and
 app.stet puts the views together. The moving cars only illustrate the traffic, and decide nothing.
 
 The page uses Stet's look, icons, tabs, dialog, tooltips, toasts and data table. It leaves out two

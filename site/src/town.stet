@@ -22,7 +22,7 @@ pub data Crew { trade: Trade, size: Size, work: Junction, home: Junction }
 // `crew` is a place in the town's list of crews.
 pub data Driver { name: Text, crew: Size }
 
-// Dragging through the points of `gold_line` saves `gold_minutes`, which is the best that's known.
+// Dragging through the points of `gold_line` saves `gold_minutes`, and no line saves more.
 pub data Town {
   name: Text,
   story: Text,
