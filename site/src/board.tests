@@ -26,3 +26,42 @@ test "after scrolling down to the report, the next line still goes where it's dr
 
   expect headline(tab) == "Closing The Zip…"
 }
+
+type Scene = waiting | switching | scored
+
+fn set_scene(tab: BrowserTab, scene: Scene) {
+  if scene == :waiting { return }
+  tab.visit("/?town=little_braess&line=440.240-460.240")
+  if scene == :scored { tab.click("Skip to the score") }
+}
+
+// A phone's map is on its side.
+fn point_in_town(tab: BrowserTab, spot: (F64, F64)) {
+  (x, y) = spot
+  box = tab.bounding_box(map())
+  if box.height > box.width { tab.point_at(map(), 600.0 - y, x) } else { tab.point_at(map(), x, y) }
+}
+
+// This closes nothing at first, then The Zip, and in the end it strands everyone.
+const long_stroke = [(370.0, 300.0), (400.0, 300.0), (500.0, 300.0), (650.0, 500.0), (650.0, 120.0)]
+
+test "the map keeps still for a whole drag, whatever the window and whatever came before" {
+  set_time_limit(240s)
+  (width, height) = each((1920, 1080), (1280, 800), (820, 1180), (390, 800))
+  tab = open_town("Little Braess")
+  tab.resize(width, height)
+  for scene in Scene.all {
+    set_scene(tab, scene)
+    tab.scroll_by(map(), 0.0, 200.0)
+    point_in_town(tab, long_stroke[0])
+    box = tab.bounding_box(map())
+    tab.pointer_down()
+    for spot in long_stroke {
+      point_in_town(tab, spot)
+      expect tab.bounding_box(map()) == box
+    }
+
+    expect headline(tab).starts_with("Careful!")
+    tab.pointer_up()
+  }
+}
