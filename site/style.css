@@ -28,6 +28,7 @@
 .gold { --medal: #ffd23e; }
 
 .league { max-width: 1560px; margin: 0 auto; padding: 12px 20px 40px; }
+.league.held { height: var(--held-height); overflow: clip; }
 
 .masthead { display: flex; align-items: center; gap: 10px; }
 .masthead hgroup {

@@ -7,6 +7,7 @@ import ./cars
 import ./commentary
 import ./game
 import ./guide
+import ./pen
 import ./report
 import ./roster
 import ./scoreboard
@@ -14,7 +15,12 @@ import ./season
 import ./towns { Fixture }
 
 view Page() {
-  <div class="league dark" on.keydown.escape={game.cancel_line()}>
+  <div
+    class="league dark"
+    class.held={pen.held_page_height is not none}
+    style.--held-height="{pen.held_page_height else 0.0}px"
+    on.keydown.escape={game.cancel_line()}
+  >
     <header class="masthead">
       <img src="/cone.svg" alt="" width="44" height="44"/>
       <hgroup>

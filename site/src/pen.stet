@@ -1,13 +1,18 @@
 // Turns a drag on the map, or the arrow keys, into a line of cones.
+import page
 import ./game
 import ./geometry { Point }
 
 // A press only starts a line once it has moved this far, so a stray click doesn't wipe the score.
 const shortest_drag = 8.0
 
-data Drag { pointer: Int, start: Point, has_begun: Bool = false }
+data Drag { pointer: Int, start: Point, page_height: F64, has_begun: Bool = false }
 
 var drag: Drag? = none
+
+// A new line takes the last one's report away. If the page got shorter it would scroll, and the map
+// would jump under the pointer. So the page keeps its height until the drag is over.
+pub live held_page_height: F64? = @drag?.page_height
 
 // Where the keyboard is pointing. It only appears once a key has been used.
 pub var cursor: Point? = none
@@ -18,8 +23,9 @@ const cursor_step = 20
 // A second finger is ignored, or the line would leap over to it.
 pub fn press(pointer: Int, at: Point) {
   if @drag is some(held) and held.pointer != pointer { return }
+  whole_page = page.rect(".league") else panic("the map is on the page")
   put_down()
-  @drag = Drag { pointer, start: at }
+  @drag = Drag { pointer, start: at, page_height: whole_page.height }
 }
 
 pub fn move(pointer: Int, to: Point) {
