@@ -22,3 +22,13 @@ test "a link with a gap in its line, or an unknown town, is turned down" {
     expect tab.count(css(".cone-line")) == 0
   }
 }
+
+test "a player who draws the very line that came in their link wins its medal" {
+  tab = open_tab("/?town=little_braess&line=400.240-422.240-444.240-466.240-480.240")
+  tab.press_in(player.map(), "enter")
+  for _ in 0..4 { tab.press("right") }
+  tab.press("enter")
+  tab.click("Skip to the score")
+  expect tab.texts(css(".earned")) == ["Gold! Save 112 min"]
+  expect tab.texts(css(".standing")) == ["1 of 6 golds"]
+}
