@@ -1,4 +1,5 @@
-import test_tabs { css, open_tab }
+import test_tabs { BrowserTab, css, open_tab, wait }
+import ./geometry { Point }
 import ./player { headline, open_town }
 
 with test_tabs
@@ -31,4 +32,31 @@ test "a player who draws the very line that came in their link wins its medal" {
   tab.click("Skip to the score")
   expect tab.texts(css(".earned")) == ["Gold! Save 112 min"]
   expect tab.texts(css(".standing")) == ["1 of 6 golds"]
+}
+
+fn see_the_score(tab: BrowserTab, is_watched: Bool) {
+  if is_watched { wait(15s) } else { tab.click("Skip to the score") }
+  expect tab.count(css(".earned.gold")) == 1
+}
+
+test "the medals are just those that the player drew, whatever link they came by" {
+  set_time_limit(120s)
+
+  // A line of 11 or 12 steps from the cursor's first place wins gold in both of these towns.
+  linked = ConeLine.through([Point(400, 240), Point(400 + 11 * 20, 240)])
+  (town, steps) = (each("Twin Bridges", "Little Braess"), each(11, 12))
+  is_watched = each(false, true)
+  golds = css("[role=tab]:has(.gold)")
+
+  tab = open_tab("/?town=little_braess&line={linked.code()}")
+  tab.set_frame_rate(2)
+  see_the_score(tab, is_watched)
+  expect tab.count(golds) == 0
+
+  tab.click(css("[role=tab]", showing: town))
+  tab.press_in(player.map(), "enter")
+  for _ in 0..steps { tab.press("right") }
+  tab.press("enter")
+  see_the_score(tab, is_watched)
+  expect tab.texts(golds) == [town]
 }
