@@ -71,7 +71,7 @@ Each turn is also compared with a model that tries every route, in small generat
   so closing the same streets always gets the same score.
 - If two routes are equally quick, trace both back from home. Where they part, the driver takes the
   one whose street comes first in the town's list in towns.stet.
-- A line that came in a link doesn't add to your medals.
+- Replaying a link doesn't add to your medals. Drawing the same line yourself does.
 
 ## The code
 

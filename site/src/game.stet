@@ -22,8 +22,8 @@ pub var play = Play.waiting
 pub var followed: Size? = none
 var hints_given: Size = 0
 
-// A line that came in a link is someone else's work, so its medal isn't kept.
-var shared_line: ConeLine? = none
+// Whether the line in play came in a link. That's someone else's work, so its medal isn't kept.
+var is_shared = false
 
 pub live plan = @fixture.town()
 pub live drivers = @plan.drivers()
@@ -99,7 +99,8 @@ pub fn finish_line() {
 }
 
 // Every line starts from the same usual evening, so the same line always gets the same score.
-pub fn try_line(laid: ConeLine) {
+pub fn try_line(laid: ConeLine, is_from_link: Bool = false) {
+  @is_shared = is_from_link
   if @plan.crossed_by(laid).is_empty() {
     @play = :missed(laid)
   } else {
@@ -109,8 +110,7 @@ pub fn try_line(laid: ConeLine) {
 
 pub fn replay_shared(place: Fixture, laid: ConeLine) {
   visit(place)
-  @shared_line = laid
-  try_line(laid)
+  try_line(laid, is_from_link: true)
 }
 
 pub fn skip_to_score() {
@@ -119,7 +119,7 @@ pub fn skip_to_score() {
 }
 
 fn enter_any_score() {
-  if @play is :playing(go) and go.score is some(final) and @shared_line != go.line {
+  if @play is :playing(go) and go.score is some(final) and not @is_shared {
     season.enter(@fixture, go.line, final.minutes_saved())
   }
 }
