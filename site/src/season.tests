@@ -1,4 +1,4 @@
-import test_tabs { css, wait }
+import test_tabs { BrowserTab, css, open_tab, wait }
 import ./player { across_the_zip, headline, open_town }
 
 with test_tabs
@@ -55,12 +55,26 @@ test "gold leads on to the next town" {
   expect tab.name_of(player.map()) == "Map of Hubbub"
 }
 
-test "the sixth gold wins the league" {
-  tab = open_town("Little Braess")
+// Saves a gold for each town but Little Braess.
+fn win_the_other_five(tab: BrowserTab) {
   won = ["twin_bridges", "hubbub", "gridlock_sands", "frostwick", "great_snarl"].map(
     name => `"` + name + `":{"minutes_saved":200,"line":""}`
   )
   tab.store(:local, "cabinet", `{"bests":{` + won.join(",") + "}}")
+}
+
+test "the sixth gold wins the league" {
+  tab = open_town("Little Braess")
+  win_the_other_five(tab)
   player.play_out(tab, across_the_zip)
   expect tab.texts(css(".standing")) == ["Champion!"] and not tab.is_visible("Next town")
+}
+
+test "a linked gold in the only town that's left doesn't offer a next town" {
+  tab = open_tab("/?town=little_braess&line=440.240-460.240")
+  win_the_other_five(tab)
+  tab.click("Skip to the score")
+  expect tab.texts(css(".earned")) == ["Gold! Save 112 min"]
+  expect tab.texts(css(".standing")) == ["5 of 6 golds"]
+  expect not tab.is_visible("Next town")
 }
