@@ -75,9 +75,9 @@ view PauseButton() {
 }
 
 view Standing() {
-  is_champion = season.gold_count == Fixture.all.size
+  is_champion = season.golds.size == Fixture.all.size
 
   <span class="standing" class.gold={is_champion}>
-    if is_champion { "Champion!" } else { "{season.gold_count} of {Fixture.all.size} golds" }
+    if is_champion { "Champion!" } else { "{season.golds.size} of {Fixture.all.size} golds" }
   </span>
 }

@@ -83,7 +83,7 @@ view Choices() {
   } else if season.best_line(game.fixture) is some(best) {
     <button on.click={game.try_line(best)}>"My best line"</button>
   }
-  if game.medal is some(:gold) and season.next_after(game.fixture) is some(next) {
+  if game.medal is some(:gold) and game.fixture.next_to_win(season.golds) is some(next) {
     <button class="primary" on.click={game.visit(next)}>"Next town"</button>
   }
   if game.is_switching {

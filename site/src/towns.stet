@@ -15,6 +15,16 @@ pub fn Fixture.town(self) -> Town {
   }
 }
 
+// The next town whose gold is still to be won, going round to the first after the last.
+pub fn Fixture.next_to_win(self, golds: [Fixture]) -> Fixture? {
+  // The player is sent on just when there's another town to win, and always to one of those.
+  claim if result is some(next) { next != self and not golds.has(next) }
+  claim (result is none) == every other: Fixture { other == self or golds.has(other) }
+
+  left = Fixture.all.filter(fixture => not golds.has(fixture))
+  left.first_where(fixture => Int(fixture) > Int(self)) else left.first()
+}
+
 fn little_braess() -> Town {
   var plan = Town {
     name: "Little Braess",

@@ -69,3 +69,8 @@ test "the towns' stories tell the truth about their shortcuts" {
   closed = sands.crossed_by(ConeLine.through(sands.gold_line))
   expect closed.all(street => sands.roads[street].street.kind != :shortcut)
 }
+
+test "the next town to win skips those that are won, and goes round after the last" {
+  expect Fixture.twin_bridges.next_to_win([:twin_bridges, :hubbub]) == :gridlock_sands
+  expect Fixture.great_snarl.next_to_win([:little_braess, :great_snarl]) == :twin_bridges
+}
