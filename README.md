@@ -39,6 +39,7 @@ These are proved, for any town and any line.
 | Laying cones, closing streets, switching and working out each driver's trips never panic. | cone_line.stet, attempt.stet |
 | Any saving earns a medal, and nothing else does. Silver takes half of gold's saving, and gold takes all of it. | score.stet |
 | Entering a line never lowers a town's best. The best saving is kept with the line that it was entered with, and a tie keeps the earlier one. | trophies.stet |
+| The next town is never the current one, or one whose gold is won. There is one whenever another gold is left. | towns.stet |
 
 This is where the proofs stop.
 

@@ -21,7 +21,7 @@ pub fn Fixture.next_to_win(self, golds: [Fixture]) -> Fixture? {
   claim if result is some(next) { next != self and not golds.has(next) }
   claim (result is none) == every other: Fixture { other == self or golds.has(other) }
 
-  left = Fixture.all.filter(fixture => not golds.has(fixture))
+  left = Fixture.all.filter(fixture => fixture != self and not golds.has(fixture))
   left.first_where(fixture => Int(fixture) > Int(self)) else left.first()
 }
 
