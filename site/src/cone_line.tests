@@ -11,6 +11,11 @@ test "a line stops where its cones run out" {
   expect line.tip() == Point(39 * 22, 0)
 }
 
+test "a slow drag reaches as far as a quick one before its cones run out" {
+  slow = ConeLine.through(List.filled_by(901, x => Point(x, 0)))
+  expect slow.tip() == Point(39 * 22, 0)
+}
+
 test "however the pointer jumps, the line starts where it did and has no gap" (
   start: Point,
   moves: List<Point>,
