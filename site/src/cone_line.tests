@@ -26,6 +26,29 @@ test "however the pointer jumps, the line starts where it did and has no gap" (
   for gap in geometry.segments(line.cones) { expect gap.start.distance_to(gap.end) < 23.0 }
 }
 
+test "at any pace, only a cone that's under the pointer is less than a full step from the last" (
+  start: Point,
+  corners: [Point; 4],
+  moves_to_a_side: u8,
+) {
+  var line = ConeLine(start), from = start
+  for corner in corners {
+    for move in 0..=Int(moves_to_a_side) {
+      share = F64(move + 1) / F64(Int(moves_to_a_side) + 1)
+      pointer = from.moved(share * F64(corner.x - from.x), share * F64(corner.y - from.y))
+      line.extend_to(pointer)
+
+      // A step is 22, and rounding to whole numbers takes off less than 1.
+      gaps = geometry.segments(line.cones)
+      for i, gap in gaps {
+        expect gap.start.distance_to(gap.end) > 21.0 or (i == gaps.size - 1 and gap.end == pointer)
+      }
+    }
+
+    from = corner
+  }
+}
+
 test "any line can be read back from its code" (start: Point, moves: List<Point>) {
   line = ConeLine.through([start] + moves)
   expect ConeLine.from_code(line.code()) == line
