@@ -42,11 +42,16 @@ pub fn ConeLine.extend_to(edit self, target: Point) {
   claim terminates
   claim never panics
 
-  if @cones_left() == 0 { return }
+  if @has_run_out() { return }
 
   // The last cone is still in the player's hand, so it moves along with them.
   if @cones.size > 1 { @cones.truncate(@cones.size - 1) }
   while @cones_left() > 0 and @tip() != target { @cones.push(next_cone(@tip(), target)) }
+}
+
+// The final cone is only put down once it's a full step on, which rounding may shorten a little.
+fn ConeLine.has_run_out(self) -> Bool {
+  @cones_left() == 0 and @cones[max_cones - 2].distance_to(@tip()) > spacing - 1.0
 }
 
 // Returns the point that's `spacing` along the way to the target, or the target if that's nearer.
