@@ -18,6 +18,21 @@ browser keeps your best line in each town, and "Share this line" copies a link t
 
 It's written in Stet, whose pages are experimental. It has only been tried in Chromium.
 
+## Questions for the owner
+
+The brief doesn't settle these. Each says what the page does today, and then the alternative.
+
+- **Should a winning line count if the player moves on before its score?** A new line, Clear, another
+  town or a reload drops it with no medal. So does Space, which starts a line while the map has the
+  focus, as it does after a drag. The page could finish the old line unseen, and keep its medal.
+- **Should the map shrink to fit a phone that's held sideways?** At 844 by 390 it's taller than the
+  window, and a swipe on it draws a line, so only the narrow margins scroll. A map that fitted would
+  have much smaller signs.
+- **Should a link be forgotten once it's been replayed?** It stays in the address, so a reload goes
+  back to its town and line, wherever the player had got to. The page could clear the address.
+- **Should a lone cone close the street that it stands on?** Pressing Enter twice lays one, and it
+  closes nothing even on a center line. It could count as touching.
+
 ## The rules that it keeps
 
 These are proved, for any town and any line.
@@ -25,7 +40,7 @@ These are proved, for any town and any line.
 | Rule | In site/src |
 |-|-|
 | A line has 1 to 40 cones, each within 23 of the one before, on a map that's 900 wide. That goes for one from a link too. | cone_line.stet |
-| The closed streets are just those whose center line shares a point with the line. | attempt.stet, town.stet, geometry.stet |
+| The closed streets are just those whose center line shares a point with the line. A lone cone closes none. | attempt.stet, town.stet, geometry.stet |
 | A line is refused if it leaves anyone with no way home, and only then. | attempt.stet, traffic.stet |
 | Every line starts from the town's usual evening. That has the town's own streets and drivers, who set out on the routes that are quickest when empty and take turns until they've settled. | attempt.stet, town.stet, traffic.stet |
 | A turn changes one driver's route, and only to a strictly shorter trip. Any open route counts as shorter than one through the cones. | traffic.stet |
@@ -39,15 +54,18 @@ These are proved, for any town and any line.
 | Laying cones, closing streets, switching and working out each driver's trips never panic. | cone_line.stet, attempt.stet |
 | Any saving earns a medal, and nothing else does. Silver takes half of gold's saving, and gold takes all of it. | score.stet |
 | Entering a line never lowers a town's best. The best saving is kept with the line that it was entered with, and a tie keeps the earlier one. | trophies.stet |
-| The next town is never the current one, or one whose gold is won. There is one whenever another gold is left. | towns.stet |
+| The next town is never the current one, or one whose gold is won. There's one whenever another gold is left. | towns.stet |
 
 This is where the proofs stop.
 
 - Setting up a town panics if someone has no way home even without cones, or if it has more than 32
-  drivers. Both are checked as it runs, and tests set up all six towns.
+  drivers. Both are checked as it runs. A street to a missing junction panics too, and so does the
+  car of someone who lives where they work. Tests set up and drive all six towns.
 - The rule for ties needs every street to take at least a minute. That's tested for the six towns.
-- The claims about totals, medals, best lines and reading a link cover only calls that don't panic.
-  Nothing is proved about panics in the page's own code.
+- The claims about totals, medals, best lines, the next town and reading a link cover only calls that
+  don't panic. Nothing is proved about panics in the page's own code.
+- The claims take two things from the code that they judge: how far apart two cones are, and what a
+  town's saved best is. Those are only tested, as are the records of switches made while skipping.
 - No proof covers which values the page gives to the rules, or what it does with their answers.
 
 These are only tested.
@@ -57,6 +75,7 @@ These are only tested.
   lower bound rules out. The bound is argued in a comment, and tested on every set in three towns.
 - That the cones head straight for the pointer, evenly spaced, and that a line reads back from its code.
 - That each street is drawn between its own junctions, and meets no other away from its ends.
+- That the map keeps still during a drag, in four sizes of window.
 - That the page plays the line and the town that it shows, and enters each score with its own line.
 - All else that the page does with the rules: its totals, averages, words and drawings, the pointer
   and the keys, saving, and links.
