@@ -18,21 +18,6 @@ browser keeps your best line in each town, and "Share this line" copies a link t
 
 It's written in Stet, whose pages are experimental. It has only been tried in Chromium.
 
-## Questions for the owner
-
-The brief doesn't settle these. Each says what the page does today, and then the alternative.
-
-- **Should a winning line count if the player moves on before its score?** A new line, Clear, another
-  town or a reload drops it with no medal. So does Space, which starts a line while the map has the
-  focus, as it does after a drag. The page could finish the old line unseen, and keep its medal.
-- **Should the map shrink to fit a phone that's held sideways?** At 844 by 390 it's taller than the
-  window, and a swipe on it draws a line, so only the narrow margins scroll. A map that fitted would
-  have much smaller signs.
-- **Should a link be forgotten once it's been replayed?** It stays in the address, so a reload goes
-  back to its town and line, wherever the player had got to. The page could clear the address.
-- **Should a lone cone close the street that it stands on?** Pressing Enter twice lays one, and it
-  closes nothing even on a center line. It could count as touching.
-
 ## The rules that it keeps
 
 These are proved, for any town and any line.
@@ -92,6 +77,36 @@ Each turn is also compared with a model that tries every route, in small generat
 - If two routes are equally quick, trace both back from home. Where they part, the driver takes the
   one whose street comes first in the town's list in towns.stet.
 - Replaying a link doesn't add to your medals. Drawing the same line yourself does.
+
+## What the owner has settled
+
+These must always hold.
+
+- A line that you finished drawing earns the same, in the same town, whether you watch, skip or move on.
+- No score is kept until nobody wants to change route.
+- The map never moves under your finger during a drag.
+
+**A finished line counts, even if you move on before its score.** If you start another line, press
+Clear or go to another town while the drivers are switching, they settle unseen. The score is entered
+for the town where the line was drawn, even if you then cancel the new line. The page goes straight on,
+and shows a notice only if the old line is your new best there. A half-drawn line, a refused one and
+one from a link win nothing. Reloading or closing the page before the score drops the line.
+
+**The whole map fits any window that's wider than it's tall,** down to 667 by 375, once you've
+scrolled past the heading. Where it has to shrink for that, it leaves at least 80 pixels beside it,
+where a swipe scrolls. Street names are at least 9 pixels on the screen at 390 by 800 and at 844 by
+390, and no sign hides one.
+
+**A link is forgotten once you move on.** It stays in the address while its line is on the map. When
+you start a line, press Clear or Hint, or go to another town, `town` and `line` leave the address,
+with no reload and no new step for Back. The rest of the address stays. A link that can't be read
+leaves at once, with a warning. One whose line crosses no street, or is refused, doesn't ask you to
+match it.
+
+**A lone cone closes nothing,** even on a center line.
+
+**Every street is named** in "You closed", in each switch and in the match report. Only the "Closing…"
+of a drag, and lists of people, are cut short.
 
 ## The code
 
