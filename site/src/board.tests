@@ -1,5 +1,6 @@
 import test_tabs { BrowserTab, css }
 import ./player { across_the_zip, headline, map, open_town }
+import ./towns { Fixture }
 
 with test_tabs
 
@@ -64,4 +65,14 @@ test "the map keeps still for a whole drag, whatever the window and whatever cam
     expect headline(tab).starts_with("Careful!")
     tab.pointer_up()
   }
+}
+
+test "the map keeps still when the sixth gold arrives during a drag" {
+  tab = open_town("Little Braess")
+  tab.resize(440, 956)
+  player.save_golds(tab, Fixture.all[1..])
+  player.drag(tab, [(300.0, 370.0), (300.0, 400.0)])
+  box = tab.bounding_box(map())
+  player.save_golds(tab, Fixture.all)
+  expect tab.is_visible("Champion!") and tab.bounding_box(map()) == box
 }

@@ -1,5 +1,6 @@
 // The steps that a player takes, for the page tests to share.
 import test_tabs { BrowserTab, css, open_tab }
+import ./towns { Fixture }
 
 pub fn map() -> Text { css("#map") }
 
@@ -27,6 +28,12 @@ pub fn draw(tab: BrowserTab, points: [(F64, F64)]) {
 pub fn play_out(tab: BrowserTab, points: [(F64, F64)]) {
   draw(tab, points)
   tab.click("Skip to the score")
+}
+
+// Saves a gold for just these towns, as another tab might.
+pub fn save_golds(tab: BrowserTab, towns: [Fixture]) {
+  won = towns.map(fixture => `"` + fixture.name + `":{"minutes_saved":200,"line":""}`)
+  tab.store(:local, "cabinet", `{"bests":{` + won.join(",") + "}}")
 }
 
 pub fn headline(tab: BrowserTab) -> Text { tab.texts(css(".headline")).join("") }

@@ -55,13 +55,7 @@ test "gold leads on to the next town" {
   expect tab.name_of(player.map()) == "Map of Hubbub"
 }
 
-// Saves a gold for each town but Little Braess.
-fn win_the_other_five(tab: BrowserTab) {
-  won = ["twin_bridges", "hubbub", "gridlock_sands", "frostwick", "great_snarl"].map(
-    name => `"` + name + `":{"minutes_saved":200,"line":""}`
-  )
-  tab.store(:local, "cabinet", `{"bests":{` + won.join(",") + "}}")
-}
+fn win_the_other_five(tab: BrowserTab) { player.save_golds(tab, Fixture.all[1..]) }
 
 test "the sixth gold wins the league" {
   tab = open_town("Little Braess")
