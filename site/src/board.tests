@@ -76,3 +76,17 @@ test "the map keeps still when the sixth gold arrives during a drag" {
   player.save_golds(tab, Fixture.all)
   expect tab.is_visible("Champion!") and tab.bounding_box(map()) == box
 }
+
+// A medal can arrive during any drag. If anything above the map changed size, there would be some
+// width of window at which the heading wrapped differently.
+test "no medal changes the size of anything above the map" {
+  set_time_limit(120s)
+  tab = open_town("Little Braess")
+  tab.resize(each(390, 1280), 800)
+  parts = css(".masthead > *, [role=tab], #map")
+  boxes = tab.bounding_boxes(parts)
+  for golds in 1..=Fixture.all.size {
+    player.save_golds(tab, Fixture.all[..golds])
+    expect tab.bounding_boxes(parts) == boxes
+  }
+}
