@@ -65,9 +65,13 @@
   padding: 3px 10px;
   border-radius: 1em;
   background: var(--panel);
+  font-variant-numeric: tabular-nums;
   font-weight: 700;
+  text-align: center;
   white-space: nowrap;
 }
+/* It keeps one width, or a gold won during a drag could rewrap the heading and move the map. */
+.standing::after { content: "0 of 0 golds"; display: block; height: 0; visibility: hidden; }
 .standing.gold { background: var(--medal); color: var(--ink); }
 
 /* The map is as wide as it can be while it and the commentary still fit the window's height. */
