@@ -1,4 +1,5 @@
 // What's being played, and everything that the player can do to it.
+import widgets/toasts
 import ./attempt { Attempt }
 import ./cone_line { ConeLine }
 import ./geometry { Point }
@@ -6,6 +7,7 @@ import ./score { Medal }
 import ./season
 import ./towns { Fixture }
 import ./traffic { Stranded }
+import ./wording
 
 // A line has `missed` if it crosses no street.
 pub type Play =
@@ -67,10 +69,12 @@ tested claim if @play is :refused(_) { not @stranded.is_empty() }
 
 pub fn visit(next: Fixture) {
   if next == @fixture { return }
+
+  // This comes first, so that the line is entered for the town where it was drawn.
+  clear()
   @fixture = next
   @followed = none
   @hints_given = 0
-  clear()
 }
 
 pub fn toggle_following(driver: Size) {
@@ -82,9 +86,16 @@ pub fn give_hint() {
   clear()
 }
 
-pub fn clear() { @play = :waiting }
+// Every way of moving on comes through here, so a finished line always gets its score.
+pub fn clear() {
+  if @is_switching { score_unseen() }
+  @play = :waiting
+}
 
-pub fn start_line(start: Point) { @play = :drawing(ConeLine(start)) }
+pub fn start_line(start: Point) {
+  clear()
+  @play = :drawing(ConeLine(start))
+}
 
 pub fn extend_line(target: Point) {
   if edit @play is :drawing(laid) { laid.extend_to(target) }
@@ -113,15 +124,25 @@ pub fn replay_shared(place: Fixture, laid: ConeLine) {
   try_line(laid, is_from_link: true)
 }
 
-pub fn skip_to_score() {
+// Returns true if the line is the player's new best.
+pub fn skip_to_score() -> ignorable Bool {
   if edit @play is :playing(go) { go.finish() }
   enter_any_score()
 }
 
-fn enter_any_score() {
-  if @play is :playing(go) and go.score is some(final) and not @is_shared {
-    season.enter(@fixture, go.line, final.minutes_saved())
+fn score_unseen() {
+  is_new_best = skip_to_score()
+  if is_new_best and @final_score is some(final) {
+    toasts.show(wording.new_best(@plan, final.minutes_saved()), kind: :success)
   }
+}
+
+fn enter_any_score() -> ignorable Bool {
+  if @play is :playing(go) and go.score is some(final) and not @is_shared {
+    return season.enter(@fixture, go.line, final.minutes_saved())
+  }
+
+  false
 }
 
 // The first few switches are slow enough to read about, and then the pace picks up.

@@ -8,9 +8,11 @@ pub fn map() -> Text { css("#map") }
 pub fn open_town(name: Str) -> BrowserTab {
   tab = open_tab("/")
   tab.set_frame_rate(2)
-  tab.click(css("[role=tab]", showing: name))
+  go_to(tab, name)
   tab
 }
+
+pub fn go_to(tab: BrowserTab, name: Str) { tab.click(css("[role=tab]", showing: name)) }
 
 // Presses at the first point, drags through the others, and doesn't let go.
 pub fn drag(tab: BrowserTab, points: [(F64, F64)]) {
@@ -38,6 +40,10 @@ pub fn save_golds(tab: BrowserTab, towns: [Fixture]) {
 
 pub fn headline(tab: BrowserTab) -> Text { tab.texts(css(".headline")).join("") }
 pub fn detail(tab: BrowserTab) -> Text { tab.texts(css(".detail")).join("") }
+pub fn notices(tab: BrowserTab) -> List<Text> {
+  tab.texts(css("[data-kind]")).map(toast => toast.replace(" ×", ""))
+}
+
 pub fn car_counts(tab: BrowserTab) -> Text { tab.texts(css(".signpost .cars")).join(", ") }
 
 // These lines are in Little Braess.

@@ -18,6 +18,7 @@ pub fn best_line(fixture: Fixture) -> ConeLine? {
   ConeLine.from_code(best.line)
 }
 
-pub fn enter(fixture: Fixture, line: ConeLine, minutes_saved: Int) {
+// Returns true if the line is the town's new best.
+pub fn enter(fixture: Fixture, line: ConeLine, minutes_saved: Int) -> Bool {
   @cabinet.change(it => it.enter(fixture.name, Best { minutes_saved, line: line.code() }))
 }

@@ -28,15 +28,6 @@ test "a better line takes the place of the one that was kept" {
   expect headline(tab) == "It helped! The town saves 81 minutes a night."
 }
 
-test "a line that's cleared before its score wins nothing" {
-  tab = open_town("Little Braess")
-  player.draw(tab, across_the_zip)
-  wait(2s)
-  tab.click("Clear")
-  wait(10s)
-  expect tab.texts(css(".standing")) == ["0 of 6 golds"]
-}
-
 test "two tabs that play at once both keep their medals" {
   set_time_limit(120s)
   (first, second) = (open_town("Little Braess"), open_town("Twin Bridges"))

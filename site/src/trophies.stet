@@ -10,7 +10,10 @@ pub Cabinet is Json
 
 pub fn Cabinet.minutes_saved(self, town: Str) -> Int { @bests.get(town)?.minutes_saved else 0 }
 
-pub fn Cabinet.enter(edit self, town: Str, entry: Best) {
+// Returns true if the entry is the town's new best.
+pub fn Cabinet.enter(edit self, town: Str, entry: Best) -> ignorable Bool {
+  claim result == (entry.minutes_saved > old @minutes_saved(town))
+
   // A worse line never costs the player a medal, in this town or any other.
   claim @minutes_saved(town) == max(old @minutes_saved(town), entry.minutes_saved)
   claim every other: Text {
@@ -24,5 +27,7 @@ pub fn Cabinet.enter(edit self, town: Str, entry: Best) {
     identical(self, old self)
   }
 
-  if entry.minutes_saved > @minutes_saved(town) { @bests[town] = entry }
+  if entry.minutes_saved <= @minutes_saved(town) { return false }
+  @bests[town] = entry
+  true
 }
