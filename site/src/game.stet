@@ -5,6 +5,7 @@ import ./cone_line { ConeLine }
 import ./geometry { Point }
 import ./score { Medal }
 import ./season
+import ./sharing
 import ./towns { Fixture }
 import ./traffic { Stranded }
 import ./wording
@@ -86,9 +87,11 @@ pub fn give_hint() {
   clear()
 }
 
-// Every way of moving on comes through here, so a finished line always gets its score.
+// Every way of moving on comes through here, so a finished line always gets its score, and a link
+// never outstays its line.
 pub fn clear() {
   if @is_switching { score_unseen() }
+  sharing.forget_link()
   @play = :waiting
 }
 
@@ -119,8 +122,9 @@ pub fn try_line(laid: ConeLine, is_from_link: Bool = false) {
   }
 }
 
+// This is for a page that has just opened, so there's nothing to move on from.
 pub fn replay_shared(place: Fixture, laid: ConeLine) {
-  visit(place)
+  @fixture = place
   try_line(laid, is_from_link: true)
 }
 

@@ -14,7 +14,19 @@ task replay_linked_line {
     toasts.show("This line came with your link. Can you match it, or beat it?")
   } else {
     toasts.show("That link's line couldn't be read.", kind: :warning)
+    forget_link()
   }
+}
+
+// Takes the link out of the address, and leaves whatever else is there.
+pub fn forget_link() {
+  address = URL(window.location.href) catch _ { panic("the page's own address is a URL") }
+  query = address.search_params
+  if not query.has("town") and not query.has("line") { return }
+
+  query.delete("town")
+  query.delete("line")
+  window.history.replace_state(window.history.state, "", address)
 }
 
 pub action copy_link() {

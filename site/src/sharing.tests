@@ -17,10 +17,10 @@ test "a link replays a line for a friend, who gets no medal for it" {
 }
 
 test "a link with a gap in its line, or an unknown town, is turned down" {
-  for query in ["town=hubbub&line=5.5-500.5", "town=atlantis&line=5.5-9.5"] {
+  for query in ["town=hubbub&line=5.5-500.5", "town=atlantis&line=5.5-9.5", "line="] {
     tab = open_tab("/?{query}")
     expect tab.is_visible("That link's line couldn't be read.")
-    expect tab.count(css(".cone-line")) == 0
+    expect tab.count(css(".cone-line")) == 0 and tab.address() == "/"
   }
 }
 
@@ -59,4 +59,64 @@ test "the medals are just those that the player drew, whatever link they came by
   tab.press("enter")
   see_the_score(tab, is_watched)
   expect tab.texts(golds) == [town]
+}
+
+const zip_link = "/?town=little_braess&line=400.240-422.240-444.240-466.240-480.240"
+
+test "a link outlasts a reload until its line is cleared, which wins nothing" {
+  tab = open_tab(zip_link)
+  tab.reload()
+  expect tab.address() == zip_link and player.detail(tab) == "You closed The Zip."
+
+  tab.click("Clear")
+  expect tab.address() == "/" and tab.texts(css(".standing")) == ["0 of 6 golds"]
+  expect player.notices(tab) == ["This line came with your link. Can you match it, or beat it?"]
+
+  tab.reload()
+  expect tab.name_of(player.map()) == "Map of Little Braess" and tab.count(css(".cone-line")) == 0
+}
+
+test "a link stays in the address for as long as its line is on the map" {
+  tab = open_tab(zip_link)
+  tab.set_frame_rate(2)
+  player.go_to(tab, "Little Braess")
+  player.draw(tab, [(30.0, 30.0), (32.0, 31.0)])
+  tab.press("right")
+  tab.press("escape")
+  tab.click("Skip to the score")
+  tab.click("Share this line")
+  expect tab.address() == zip_link and tab.count(css(".cone-line")) == 1
+}
+
+type Move = drag | enter | clear | hint | other_town | next_town
+
+test "moving on takes just the link out of the address, with no reload or step for Back" {
+  set_time_limit(120s)
+  move = each(Move.all)
+  tab = open_tab("/?earlier")
+  tab.set_frame_rate(2)
+
+  // Hint is only offered short of gold, and Next town at it.
+  code = if move == :hint { "20.20-42.20" } else { "440.240-460.240" }
+  tab.visit("/?from=ada&town=little_braess&line={code}&lang=en#top")
+  tab.click("Pause the cars")
+  match move {
+    :drag => player.drag(tab, [(30.0, 30.0), (120.0, 30.0)])
+    :enter => tab.press_in(player.map(), "enter")
+    :clear => tab.click("Clear")
+    :hint => tab.click("Hint")
+    :other_town => player.go_to(tab, "Hubbub")
+    :next_town => {
+      tab.click("Skip to the score")
+      tab.click("Next town")
+    }
+  }
+
+  wait(1s)
+  expect tab.address() == "/?from=ada&lang=en#top" and tab.is_visible("Move the cars")
+  expect (headline(tab) == "Laying cones…") == (move is :drag | :enter)
+  expect tab.stored(:local, "cabinet") is none
+
+  tab.back()
+  expect tab.address() == "/?earlier"
 }
