@@ -40,6 +40,7 @@ pub fn save_golds(tab: BrowserTab, towns: [Fixture]) {
 
 pub fn headline(tab: BrowserTab) -> Text { tab.texts(css(".headline")).join("") }
 pub fn detail(tab: BrowserTab) -> Text { tab.texts(css(".detail")).join("") }
+
 pub fn notices(tab: BrowserTab) -> List<Text> {
   tab.texts(css("[data-kind]")).map(toast => toast.replace(" ×", ""))
 }

@@ -22,3 +22,17 @@ test "those who paid come first" {
     == "Quinn, Rosa, Sami, Tess Nurses Now by Long Parade and Old Bridge 21 min 23 min +2 min"
   expect tab.texts(css(".tally li")) == ["16 home sooner", "0 the same", "4 paid for it"]
 }
+
+test "Great Snarl's gold names all the streets that won it, and all of a detour" {
+  tab = open_town("Great Snarl")
+  player.drag(tab, [(70.0, 215.0), (140.0, 300.0), (260.0, 440.0), (510.0, 500.0)])
+  expect player.headline(tab) == "Closing Tangle Lane, Stage Lane and 2 others…"
+  tab.pointer_up()
+  tab.click("Skip to the score")
+  expect player.headline(tab) == "It helped! The town saves 182 minutes a night."
+  expect player.detail(tab).cut('.').0
+    == "You closed Tangle Lane, Stage Lane, Knot Lane and The Tunnel"
+
+  june = tab.texts(css(".report tbody tr")).first_where(row => row.contains("June")) else ""
+  expect june.contains("Now by The Dive, Canal Road, Grand Parade and Victory Road ")
+}
