@@ -1,0 +1,26 @@
+import test_tabs { css, open_tab }
+import ./geometry { Point }
+import ./player { detail }
+
+with test_tabs
+
+test "the closed streets are all named, before the score and after it, however many there are" {
+  set_time_limit(120s)
+
+  // Each stretch of this line closes one more street in Great Snarl.
+  corners = [
+    Point(70, 215), Point(130, 250), Point(140, 340), Point(260, 440), Point(510, 470),
+    Point(620, 400), Point(680, 250),
+  ]
+
+  count = each(1..corners.size)
+  tab = open_tab("/?town=great_snarl&line={ConeLine.through(corners[..count + 1]).code()}")
+  closed = tab.texts(css(".signpost.closed .name"))
+  expect closed.size == count
+
+  first_ones = if count == 1 { "" } else { "{closed[..count - 1].join(", ")} and " }
+  sentence = "You closed {first_ones}{closed[count - 1]}."
+  expect detail(tab) == sentence
+  tab.click("Skip to the score")
+  expect detail(tab).starts_with("{sentence} After")
+}
