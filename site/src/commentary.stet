@@ -25,7 +25,7 @@ live remark = match game.play {
   :playing(go) => while_playing(go)
 }
 
-live closing = wording.list(game.plan.street_names(game.crossed))
+live crossed_names = game.plan.street_names(game.crossed)
 live stranding = "{wording.people(game.drivers, game.stranded)} would have no way home."
 
 fn hint() -> Text {
@@ -42,21 +42,22 @@ fn while_drawing(line: ConeLine) -> Remark {
   detail = "{line.cones_left().with_noun("cone", "cones")} left. Escape cancels."
   if not game.stranded.is_empty() { return Remark { headline: "Careful! {@stranding}", detail } }
   if game.crossed.is_empty() { return Remark { headline: "Laying cones…", detail } }
-  Remark { headline: "Closing {@closing}…", detail }
+  Remark { headline: "Closing {wording.short_list(@crossed_names)}…", detail }
 }
 
 fn while_playing(go: Attempt) -> Remark {
+  closed = wording.list(@crossed_names)
   if go.score is some(final) {
     switches = go.switches.size.with_noun("switch", "switches")
     return Remark {
       headline: wording.verdict(final.minutes_saved()),
-      detail: "You closed {@closing}. After {switches}, nobody can do better alone.",
+      detail: "You closed {closed}. After {switches}, nobody can do better alone.",
     }
   }
 
   detail = match go.switches.last() {
     some(switch) => wording.switched(game.plan, switch, go.now.routes[switch.driver])
-    none => "You closed {@closing}."
+    none => "You closed {closed}."
   }
 
   Remark { headline: "The drivers are switching routes, one at a time…", detail }

@@ -2,19 +2,22 @@
 import ./town { Driver, Town }
 import ./traffic { Switch }
 
-// Gives "A, B and C", or "A, B and 3 others" if there are more than that.
+// Gives "A, B, C and D".
 pub fn list(names: [Text]) -> Text {
   match names {
     [] => ""
     [only] => only
-    [first, second] => "{first} and {second}"
-    [first, second, third] => "{first}, {second} and {third}"
-    [first, second, ..] => "{first}, {second} and {names.size - 2} others"
+    else => "{names[..names.size - 1].join(", ")} and {names[names.size - 1]}"
   }
 }
 
+// Gives "A, B and C", or "A, B and 3 others" if there are more than that.
+pub fn short_list(names: [Text]) -> Text {
+  if names.size <= 3 { list(names) } else { "{names[0]}, {names[1]} and {names.size - 2} others" }
+}
+
 pub fn people(everyone: [Driver], chosen: [Size]) -> Text {
-  list(chosen.map(driver => everyone[driver].name))
+  short_list(chosen.map(driver => everyone[driver].name))
 }
 
 // Names the streets that a driver didn't use before.

@@ -5,8 +5,8 @@ import ./geometry { Point }
 import ./towns { Fixture }
 import ./traffic { Stranded }
 
-expect list(["Ada", "Bo", "Cleo"]) == "Ada, Bo and Cleo"
-expect list(["Ada", "Bo", "Cleo", "Dev"]) == "Ada, Bo and 2 others"
+expect short_list(["Ada", "Bo", "Cleo"]) == "Ada, Bo and Cleo"
+expect short_list(["Ada", "Bo", "Cleo", "Dev"]) == "Ada, Bo and 2 others"
 expect average(853, 20) == "42.7" and average(964, 31) == "31.1" and average(10, 3) == "3.3"
 expect verdict(-1) == "Own goal. The town loses 1 minute a night."
 
