@@ -120,3 +120,9 @@ test "moving on takes just the link out of the address, with no reload or step f
   tab.back()
   expect tab.address() == "/?earlier"
 }
+
+test "a link whose line crosses no street doesn't ask to be matched" {
+  tab = open_tab("/?town=little_braess&line=20.20-42.20-60.20")
+  expect headline(tab) == "That line crosses no street."
+  expect player.notices(tab) == ["This line came with your link."]
+}
