@@ -126,3 +126,20 @@ test "a link whose line crosses no street doesn't ask to be matched" {
   expect headline(tab) == "That line crosses no street."
   expect player.notices(tab) == ["This line came with your link."]
 }
+
+test "a link asks to be matched just when its line gets a score" {
+  set_time_limit(120s)
+
+  // In each town, these are a line on the grass, one that cuts it in two, and its gold.
+  fixture = each(Fixture.all)
+  corners = [
+    [Point(5, 5), Point(30, 5)],
+    [Point(380, 0), Point(380, 600)],
+    fixture.town().gold_line,
+  ]
+
+  link = "/?town={fixture.name}&line={ConeLine.through(corners[each(0..3)]).code()}"
+  tab = open_tab(link)
+  dare = if tab.is_visible("Skip to the score") { " Can you match it, or beat it?" } else { "" }
+  expect player.notices(tab) == ["This line came with your link.{dare}"] and tab.address() == link
+}
