@@ -11,7 +11,8 @@ task replay_linked_line {
   if Fixture.from_name(router.query("town") else "") is some(fixture)
       and ConeLine.from_code(code) is some(line) {
     game.replay_shared(fixture, line)
-    toasts.show("This line came with your link. Can you match it, or beat it?")
+    dare = if game.play is :playing(_) { " Can you match it, or beat it?" } else { "" }
+    toasts.show("This line came with your link.{dare}")
   } else {
     toasts.show("That link's line couldn't be read.", kind: :warning)
     forget_link()
