@@ -12,6 +12,17 @@
 .map > g { pointer-events: none; }
 .map.turned { --upright: rotate(-90deg) scale(1.2); }
 
+/* A map that's too tall for a wide window shrinks, and leaves room on its right to scroll by. CSS
+   can't compare two lengths, so any overflow is magnified until the clamp picks the smaller one. */
+@media (orientation: landscape) {
+  .map {
+    --overflow: calc(100% - 100svh * 1.5);
+    --shrunk: min((100svh - 16px) * 1.5, 100vw - 120px);
+    width: clamp(var(--shrunk), 100% - var(--overflow) * 10000, 100%);
+    max-width: 100%;
+  }
+}
+
 .cursor { fill: #fff8; stroke: var(--ink); stroke-width: 3; }
 
 .town-little_braess { --ground: #c4e3a4; --leaves: #74b465; }

@@ -48,7 +48,7 @@ const long_stroke = [(370.0, 300.0), (400.0, 300.0), (500.0, 300.0), (650.0, 500
 
 test "the map keeps still for a whole drag, whatever the window and whatever came before" {
   set_time_limit(240s)
-  (width, height) = each((1920, 1080), (1280, 800), (820, 1180), (390, 800))
+  (width, height) = each((1920, 1080), (1280, 800), (820, 1180), (390, 800), (844, 390))
   tab = open_town("Little Braess")
   tab.resize(width, height)
   for scene in Scene.all {
@@ -88,5 +88,52 @@ test "no medal changes the size of anything above the map" {
   for golds in 1..=Fixture.all.size {
     player.save_golds(tab, Fixture.all[..golds])
     expect tab.bounding_boxes(parts) == boxes
+  }
+}
+
+test "on a phone that's held sideways, the whole map shows, and a swipe beside it scrolls" {
+  set_time_limit(120s)
+  (width, height) = each((844, 390), (667, 375))
+  tab = open_town("Little Braess")
+  tab.resize(width, height)
+  start = tab.bounding_box(map())
+  expect F64(width) - (start.x + start.width) >= 80.0
+
+  beside = css(".pitch")
+  tab.finger_down(beside, start.width + 40.0, 200.0)
+  tab.finger_move(beside, start.width + 40.0, 100.0)
+  tab.finger_up()
+  expect tab.bounding_box(map()).y < start.y and tab.count(css(".cone-line")) == 0
+
+  tab.scroll_by(beside, 0.0, tab.bounding_box(map()).y - 8.0)
+  box = tab.bounding_box(map())
+  expect box.y >= 0.0 and box.y + box.height <= F64(height)
+  player.draw(tab, across_the_zip)
+  expect player.detail(tab) == "You closed The Zip."
+}
+
+test "a map that's too tall for a wide window shrinks to fit, with room beside it" {
+  set_time_limit(120s)
+  tab = open_town("Little Braess")
+  for (width, height) in [
+    (667, 417), (844, 535), (932, 430), (940, 599), (1000, 375), (1600, 439),
+  ] {
+    tab.resize(width, height)
+    box = tab.bounding_box(map())
+    expect box.height <= F64(height) and F64(width) - (box.x + box.width) >= 80.0
+    expect box.height >= 0.85 * F64(height) and (box.width - 1.5 * box.height).abs() < 1.0
+    expect not tab.overflows_horizontally(css("html"))
+  }
+}
+
+test "a map that already fits keeps its size" {
+  set_time_limit(120s)
+  tab = open_town("Little Braess")
+  for (width, height, expected) in [
+    (667, 418, 627.0), (844, 536, 804.0), (900, 600, 860.0), (956, 440, 570.0), (1600, 440, 660.0),
+    (1280, 800, 892.5), (820, 1180, 780.0), (390, 800, 366.0),
+  ] {
+    tab.resize(width, height)
+    expect (width, height, tab.bounding_box(map()).width) == (width, height, expected)
   }
 }

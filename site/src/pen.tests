@@ -141,3 +141,15 @@ test "on a turned map, the arrows still move the cursor the way that they point"
   end = tab.bounding_box(css(".cursor"))
   expect end.x > start.x and end.y > start.y
 }
+
+test "a lone cone closes nothing, even on a street's center line" {
+  tab = open_town("Little Braess")
+  tab.press_in(map(), "right")
+  tab.press("enter")
+  tab.press("enter")
+  expect headline(tab) == "That line crosses no street."
+
+  tab.visit("/?town=little_braess&line=450.300")
+  expect headline(tab) == "That line crosses no street."
+  expect tab.count(css(".cone-line .cone")) == 1 and tab.count(css(".road.closed")) == 0
+}
