@@ -10,14 +10,19 @@ import ./roster
 import ./scenery
 
 const narrow_screen = "(max-width: 600px) and (orientation: portrait)"
+const phone_screen = "{narrow_screen}, (max-height: 480px) and (orientation: landscape)"
 
 // On a phone the map lies on its side, which makes it half as large again.
 var is_turned = Window.matches_media(narrow_screen)
+
+// Whichever way a phone is held, its map is small enough to need larger street names.
+var has_large_names = Window.matches_media(phone_screen)
 
 task follow_the_screen {
   loop {
     await Window.wait_for(["resize"])
     @is_turned = Window.matches_media(narrow_screen)
+    @has_large_names = Window.matches_media(phone_screen)
   }
 }
 
@@ -69,10 +74,10 @@ pub view Board() {
       <scenery.Scenery fixture={game.fixture}/>
       <roads.Roads/>
       <roster.FollowedRoute/>
-      <roads.Signs is_turned={@is_turned}/>
+      <roads.Signs is_turned={@is_turned} has_large_names={@has_large_names}/>
       <cars.Cars><roads.Places/></cars.Cars>
       <coach.Hints/>
-      <coach.Demonstration/>
+      <coach.Demonstration has_large_names={@has_large_names}/>
       <cones.Cones/>
       if pen.cursor is some(at) { <circle class="cursor" cx={at.x} cy={at.y} r="11"/> }
     </g>

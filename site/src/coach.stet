@@ -12,18 +12,21 @@ pub view Hints() {
 }
 
 // The first town shows its own answer until it's been won, so that a newcomer sees the gesture.
-pub view Demonstration() {
+pub view Demonstration(has_large_names: Bool) {
   if game.fixture != :little_braess or season.medal(game.fixture) is not none { return }
   if game.play is not :waiting { return }
 
   [start, end] = game.plan.gold_line else return
 
+  // The label would cover the start of The Zip's name, if that's large.
+  label_x = if has_large_names { 22 } else { 0 }
+
   <g class="demonstration">
     <path d="M {start.x} {start.y} L {end.x} {end.y}"/>
     <circle cx={start.x} cy={start.y} r="11" style.--reach="{end.x - start.x}px"/>
     <Upright at={end}>
-      <rect x="-56" y="18" width="112" height="26" rx="13"/>
-      <text y="36">"Drag across"</text>
+      <rect x={label_x - 56} y="18" width="112" height="26" rx="13"/>
+      <text x={label_x} y="36">"Drag across"</text>
     </Upright>
   </g>
 }

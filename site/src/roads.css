@@ -24,7 +24,7 @@ text { text-anchor: middle; dominant-baseline: central; fill: var(--ink); }
 .signpost rect { fill: var(--paper); stroke: #0003; }
 .signpost .minutes { font-size: 13.5px; font-weight: 700; }
 .signpost .cars { font-size: 11px; }
-.signpost .name { font-size: 11.5px; font-style: italic; font-weight: 600; opacity: 0.8; }
+.signpost .name { font-style: italic; font-weight: 600; opacity: 0.8; }
 .signpost.closed rect { fill: #ffd23e; stroke: var(--ink); }
 
 .building { fill: var(--crew); stroke: var(--ink); stroke-width: 2.5; stroke-linejoin: round; }

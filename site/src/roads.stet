@@ -27,8 +27,11 @@ pub view Roads() {
 }
 
 // `is_turned` says that the whole map is on its side, so that the names can stay right side up.
-pub view Signs(is_turned: Bool) {
-  live posts = signposts.place(game.plan.roads)
+pub view Signs(is_turned: Bool, has_large_names: Bool) {
+  live posts = signposts.place(game.plan.roads, has_large_names: has_large_names)
+
+  // A phone draws the map at about 0.6 of its size, and a name needs 9 pixels on the screen.
+  name_size = if has_large_names { 15.5 } else { 11.5 }
 
   for street, post in @posts key street {
     is_backward = if is_turned {
@@ -39,7 +42,9 @@ pub view Signs(is_turned: Bool) {
     name_pose = if is_backward { post.name.turned_round() } else { post.name }
     is_closed = game.coned_off.has(Size(street))
     <g class="signpost" class.closed={is_closed}>
-      <text class="name" transform={name_pose.transform()}>{game.plan.roads[street].name}</text>
+      <text class="name" font-size={name_size} transform={name_pose.transform()}>
+        {game.plan.roads[street].name}
+      </text>
       <Upright at={post.sign}>
         <rect x="-26" y="-17" width="52" height="34" rx="8"/>
         <text class="minutes" y="-6">

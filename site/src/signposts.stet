@@ -4,20 +4,27 @@ import ./pose { Pose }
 import ./town { Road }
 
 const sign_offset = 44.0
-const name_offset = 25.0
+
+// A large name can run under any sign that's nearer than this to its middle.
+const large_name_reach = 65.0
 
 pub data Signpost { sign: Point, name: Pose }
 
-pub fn place(roads: [Road]) -> List<Signpost> {
+pub fn place(roads: [Road], has_large_names: Bool = false) -> List<Signpost> {
   var placed = List<Signpost>()
   for road in roads {
     others = roads.filter(other => other.name != road.name)
     taken = others.flat_map(other => other.path) + placed.map(post => post.sign)
+    names: List<Point> = if has_large_names { placed.map(post => post.name.point()) } else { [] }
+
+    // An avenue is wide enough to touch a large name.
+    name_offset = if has_large_names and road.street.kind == :avenue { 28.0 } else { 25.0 }
+
     middle = pose.middle(road.path)
     (left, right) =
       (middle.moved_right(-sign_offset).point(), middle.moved_right(sign_offset).point())
     placed.push(
-      if room_at(right, taken) >= room_at(left, taken) {
+      if room_at(right, taken, names) >= room_at(left, taken, names) {
         Signpost { sign: right, name: middle.moved_right(-name_offset) }
       } else {
         Signpost { sign: left, name: middle.moved_right(name_offset) }
@@ -30,8 +37,11 @@ pub fn place(roads: [Road]) -> List<Signpost> {
 
 const margin = 30
 
-// How far it is to the nearest thing that's in the way. There's no room at the edge of the map.
-fn room_at(spot: Point, taken: [Point]) -> F64 {
+// How far it is to the nearest thing that's in the way. There's no room at the edge of the map, or
+// by a large name.
+fn room_at(spot: Point, taken: [Point], large_names: [Point]) -> F64 {
+  if large_names.any(name => name.distance_to(spot) < large_name_reach) { return 0.0 }
+
   is_inside = margin <= spot.x <= map_width - margin and margin <= spot.y <= map_height - margin
   if is_inside { taken.map(point => point.distance_to(spot)).min() else 0.0 } else { 0.0 }
 }
