@@ -38,7 +38,7 @@ These are proved, for any town and any line.
 | Closing the same streets always gets the same score, whether you watch or skip to it. Skipping keeps the line, the closed streets, the traffic before and the switches so far. | attempt.stet |
 | Laying cones, closing streets, switching and working out each driver's trips never panic. | cone_line.stet, attempt.stet |
 | Any saving earns a medal, and nothing else does. Silver takes half of gold's saving, and gold takes all of it. | score.stet |
-| Entering a line never lowers a town's best. The best saving is kept with the line that it was entered with, and a tie keeps the earlier one. | trophies.stet |
+| Entering a line never lowers a town's best. The best saving is kept with the line that it was entered with, and a tie keeps the earlier one. An entry is called a new best just when it beats the saved one. | trophies.stet |
 | The next town is never the current one, or one whose gold is won. There's one whenever another gold is left. | towns.stet |
 
 This is where the proofs stop.
@@ -60,7 +60,11 @@ These are only tested.
   lower bound rules out. The bound is argued in a comment, and tested on every set in three towns.
 - That the cones head straight for the pointer, evenly spaced, and that a line reads back from its code.
 - That each street is drawn between its own junctions, and meets no other away from its ends.
-- That the map keeps still during a drag, in four sizes of window.
+- That the map keeps still during a drag, in five sizes of window, and that no medal moves it.
+- That the map fits a wide window, and that a phone's street names are large enough and clear of the
+  signs, in the test browser's font.
+- That moving on skips to the old line's score and enters it for its own town, and that the link then
+  leaves the address.
 - That the page plays the line and the town that it shows, and enters each score with its own line.
 - All else that the page does with the rules: its totals, averages, words and drawings, the pointer
   and the keys, saving, and links.
@@ -77,6 +81,8 @@ Each turn is also compared with a model that tries every route, in small generat
 - If two routes are equally quick, trace both back from home. Where they part, the driver takes the
   one whose street comes first in the town's list in towns.stet.
 - Replaying a link doesn't add to your medals. Drawing the same line yourself does.
+- Street names are larger on a phone, which is a window that's upright and at most 600 wide, or
+  sideways and at most 480 tall.
 
 ## What the owner has settled
 
@@ -90,7 +96,7 @@ These must always hold.
 Clear or go to another town while the drivers are switching, they settle unseen. The score is entered
 for the town where the line was drawn, even if you then cancel the new line. The page goes straight on,
 and shows a notice only if the old line is your new best there. A half-drawn line, a refused one and
-one from a link win nothing. Reloading or closing the page before the score drops the line.
+one from a link win nothing. Reloading or closing the page before the score may drop the line.
 
 **The whole map fits any window that's wider than it's tall,** down to 667 by 375, once you've
 scrolled past the heading. Where it has to shrink for that, it leaves at least 80 pixels beside it,
