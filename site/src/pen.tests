@@ -95,7 +95,7 @@ test "a new line, Clear or a change of town stops the switching" {
     "clear" => tab.click("Clear")
     else => {
       tab.click("Great Snarl")
-      tab.click("Little Braess")
+      player.go_to(tab, "Little Braess")
     }
   }
 
