@@ -93,7 +93,7 @@ These must always hold.
 - The map never moves under your finger during a drag.
 
 **A finished line counts, even if you move on before its score.** If you start another line, press
-Clear or go to another town while the drivers are switching, they settle unseen. The score is entered
+Clear or Build, or go to another town while the drivers are switching, they settle unseen. The score is entered
 for the town where the line was drawn, even if you then cancel the new line. The page goes straight on,
 and shows a notice only if the old line is your new best there. A half-drawn line, a refused one and
 one from a link win nothing. Reloading or closing the page before the score may drop the line.
@@ -113,6 +113,41 @@ match it.
 
 **Every street is named** in "You closed", in each switch and in the match report. Only the "Closing…"
 of a drag, and lists of people, are cut short.
+
+## My town, and challenges
+
+These must always hold.
+
+- Outside the league, a best or a gold is what its line really saves in that town as it now stands.
+- No edit, link or saved town crashes the page, or gets a town played that breaks a limit.
+- Building and challenges never change the league's towns, medals or best lines.
+
+**My town** is one town, which the browser keeps. It begins as a copy of Little Braess, with straight
+streets. Pressing Build counts as moving on from a line. Undo takes back each edit since the page
+opened, including starting again. The signs show the usual evening, whenever there is one.
+
+**An edit that would break a limit** is refused, says why, and changes nothing.
+
+- Up to 16 junctions, at least 100 apart, and at least 50 from the map's edge and from any street that
+  doesn't end there. Removing one removes its streets.
+- Up to 24 streets, of 1 to 60 whole minutes. No two cross, join the same junctions or share a name.
+- Up to 3 crews, of different trades, with at least one driver each and at most 32 in all. A junction
+  holds at most one workplace or home, and can't be removed while it does.
+- Names have 1 to 20 characters.
+
+**A town is unfinished** if it has no crew, or someone has no way home. It's kept, but can't be played,
+and the page says what's missing.
+
+**The league's rules apply,** with crews and streets in the order that they were added. A copy keeps
+its original's order. My town has no medals or hints, but keeps your best line. Any edit but a
+renaming drops that best, and undoing the edit brings it back.
+
+**"Challenge a friend"** takes the place of "Share this line" outside the league, once the line on the
+map has scored a saving. Its link opens the town under a Challenge tab, with no cones. Gold is what the
+link's line saves there, Hint names that line's streets, and nothing won is kept. The link and the tab
+stay until you go to another town. "Copy to My town" is an edit that you can undo. If the link can't be
+read, its town breaks a limit or is unfinished, or its line saves nothing, Little Braess opens with a
+warning, and the link leaves the address. "Next town" is only offered in the league.
 
 ## The code
 
