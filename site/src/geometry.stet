@@ -20,6 +20,12 @@ pub fn Point.distance_to(self, other: Point) -> F64 {
   F64(across * across + down * down).sqrt()
 }
 
+// Whether the other point is less than `reach` away.
+pub fn Point.is_within(self, reach: u8, other: Point) -> Bool {
+  (across, down) = (other.x - @x, other.y - @y)
+  across * across + down * down < Int(reach) * reach
+}
+
 pub fn Point.moved(self, across: F64, down: F64) -> Point {
   require across.abs() <= F64(map_width), down.abs() <= F64(map_height)
   claim F64(result.x - @x).abs() <= across.abs() + 0.501
@@ -44,6 +50,22 @@ fn Segment.has(self, point: Point) -> Bool {
 
 fn Segment.separates_ends_of(self, other: Segment) -> Bool {
   @side_of(other.start) * @side_of(other.end) < 0
+}
+
+// Whether any part of the segment is less than `reach` from the point.
+pub fn Segment.passes_within(self, reach: u8, point: Point) -> Bool {
+  claim never panics
+
+  (across, down) = (@end.x - @start.x, @end.y - @start.y)
+  (point_across, point_down) = (point.x - @start.x, point.y - @start.y)
+  length_squared = across * across + down * down
+
+  // Both of these are distances times the segment's length, which keeps them whole.
+  along = across * point_across + down * point_down
+  aside = across * point_down - down * point_across
+  if along <= 0 { return @start.is_within(reach, point) }
+  if along >= length_squared { return @end.is_within(reach, point) }
+  aside * aside < Int(reach) * reach * length_squared
 }
 
 // A place that's `first / whole` of the way along one segment, and `second / whole` along another.

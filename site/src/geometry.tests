@@ -56,3 +56,34 @@ test "on a small grid, segments meet just when they share a point" {
     expect paths_meet([a, b], [c, d]) == share_a_point(a, b, c, d)
   }
 }
+
+test "a point that's exactly 50 from a segment isn't within 50 of it" {
+  slope = Segment { start: Point(100, 100), end: Point(500, 400) }
+  for (clear, near) in [
+    (Point(330, 210), Point(330, 211)), (Point(70, 60), Point(70, 61)),
+    (Point(550, 400), Point(549, 400)),
+  ] {
+    expect not slope.passes_within(50, clear) and slope.passes_within(50, near)
+  }
+}
+
+test "a segment passes near a point just when a walk along it does" (
+  start: Point,
+  end: Point,
+  point: Point,
+  reach: u8,
+) {
+  steps = List.filled_by(2001, step => F64(step) / 2000.0).map(share => {
+    across = F64(start.x - point.x) + share * F64(end.x - start.x)
+    down = F64(start.y - point.y) + share * F64(end.y - start.y)
+    (across * across + down * down).sqrt()
+  })
+
+  // A step is at most 0.55 long, so the walk can miss the nearest place by half of that.
+  nearest = steps.min() else panic("the walk has steps")
+  if Segment { start, end }.passes_within(reach, point) {
+    expect nearest < F64(reach) + 0.28
+  } else {
+    expect nearest > F64(reach) - 0.000001
+  }
+}
