@@ -41,7 +41,7 @@
 .masthead h1 { font-size: 1.7rem; font-style: italic; font-weight: 900; text-transform: uppercase; }
 .masthead hgroup p { margin: 0; color: var(--muted-foreground); }
 
-.fixtures { margin: 4px 0 12px; overflow-x: auto; }
+.fixtures { flex-wrap: wrap; row-gap: 0; margin: 4px 0 12px; overflow-x: auto; }
 .fixtures [role="tab"] {
   display: inline-flex;
   flex: none;
@@ -49,7 +49,7 @@
   gap: 6px;
   font-weight: 700;
 }
-.medal {
+.medal, .crest {
   display: grid;
   place-items: center;
   width: 22px;
@@ -59,6 +59,7 @@
   color: var(--ink);
   font-size: 13px;
 }
+.crest { background: var(--panel); color: var(--cone); }
 .medal:empty { border: 1.5px dashed var(--avenue); }
 
 .standing {
@@ -105,7 +106,7 @@
 
 @media (max-width: 600px) {
   .league { padding-inline: 12px; }
-  .fixtures { flex-wrap: wrap; gap: 0 12px; font-size: 0.8rem; }
+  .fixtures { gap: 0 12px; font-size: 0.8rem; }
   .fixtures [role="tab"] { font-size: inherit; }
   .masthead img { width: 32px; }
   .masthead h1 { font-size: 1.25rem; }

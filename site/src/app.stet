@@ -5,7 +5,7 @@ import widgets/tooltips
 import ./board
 import ./cars
 import ./commentary
-import ./game
+import ./game { Venue }
 import ./guide
 import ./pen
 import ./report
@@ -49,21 +49,28 @@ view Fixtures() {
     id="towns"
     class="fixtures"
     aria-label="Towns"
-    items={Fixture.all}
-    selected={game.fixture}
+    items={Fixture.all.map(fixture => Venue.league(fixture)) + [Venue.my_town]}
+    selected={game.venue}
     on.select={game.visit(value)}
   >
-    view label(fixture) {
-      if season.medal(fixture) is some(medal) {
-        <span class="medal {medal.name}" role="img" aria-label="{medal.title} medal">
-          <Icon name={icons.trophy}/>
-        </span>
-      } else {
-        <span class="medal"></span>
+    view label(venue) {
+      match venue {
+        :league(fixture) => <MedalWon fixture={fixture}/>
+        :my_town => <span class="crest"><Icon name={icons.hard_hat}/></span>
       }
-      {fixture.town().name}
+      {venue.title()}
     }
   </tabs.Tabs>
+}
+
+view MedalWon(fixture: Fixture) {
+  if season.medal(fixture) is some(medal) {
+    <span class="medal {medal.name}" role="img" aria-label="{medal.title} medal">
+      <Icon name={icons.trophy}/>
+    </span>
+  } else {
+    <span class="medal"></span>
+  }
 }
 
 view PauseButton() {

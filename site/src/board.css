@@ -31,3 +31,4 @@
 .town-gridlock_sands { --ground: #f0e0b8; --leaves: #9cbf78; }
 .town-frostwick { --ground: #e9f1f7; --leaves: #93b8b4; }
 .town-great_snarl { --ground: #cbc7e4; --leaves: #7fa3a8; }
+.town-built { --ground: #cde6b0; --leaves: #6cae78; }

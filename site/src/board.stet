@@ -54,7 +54,7 @@ fn nudge(right: Int, down: Int) {
 pub view Board() {
   <svg
     id="map"
-    class="map town-{game.fixture.name}"
+    class="map town-{game.fixture?.name else "built"}"
     class.turned={@is_turned}
     viewBox={
       if @is_turned { "0 0 {map_height} {map_width}" } else { "0 0 {map_width} {map_height}" }
@@ -70,12 +70,12 @@ pub view Board() {
     on.pointerup={pen.release(event.id)}
     on.pointercancel={pen.interrupt(event.id)}
   >
-    <g key={game.fixture} transform={if @is_turned { "translate({map_height} 0) rotate(90)" }}>
-      <scenery.Scenery fixture={game.fixture}/>
+    <g key={game.venue} transform={if @is_turned { "translate({map_height} 0) rotate(90)" }}>
+      <scenery.Scenery/>
       <roads.Roads/>
       <roster.FollowedRoute/>
       <roads.Signs is_turned={@is_turned} has_large_names={@has_large_names}/>
-      <cars.Cars><roads.Places/></cars.Cars>
+      <cars.Cars key={game.plan}><roads.Places/></cars.Cars>
       <coach.Hints/>
       <coach.Demonstration has_large_names={@has_large_names}/>
       <cones.Cones/>

@@ -13,7 +13,7 @@ pub view Hints() {
 
 // The first town shows its own answer until it's been won, so that a newcomer sees the gesture.
 pub view Demonstration(has_large_names: Bool) {
-  if game.fixture != :little_braess or season.medal(game.fixture) is not none { return }
+  if game.fixture != :little_braess or season.medal(:little_braess) is not none { return }
   if game.play is not :waiting { return }
 
   [start, end] = game.plan.gold_line else return

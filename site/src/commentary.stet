@@ -11,7 +11,7 @@ data Remark { headline: Text, detail: Text }
 live remark = match game.play {
   :waiting => Remark {
     headline: "Drag a line of cones across the streets you want to close.",
-    detail: if game.hinted.is_empty() { game.plan.story } else { hint() },
+    detail: if game.hinted.is_empty() { story() } else { hint() },
   }
   :drawing(line) => while_drawing(line)
   :missed(_) => Remark {
@@ -27,6 +27,13 @@ live remark = match game.play {
 
 live crossed_names = game.plan.street_names(game.crossed)
 live stranding = "{wording.people(game.drivers, game.stranded)} would have no way home."
+
+fn story() -> Text {
+  match game.venue {
+    :league(_) => game.plan.story
+    :my_town => "There are no medals here, and only your own best to beat."
+  }
+}
 
 fn hint() -> Text {
   opening = "Gold takes {game.gold_streets.size.with_noun("street", "streets")}"
@@ -73,23 +80,24 @@ pub view Commentary() {
   </div>
 }
 
-// The score can arrive just as Skip is pressed, so the button that takes its place is a harmless
-// one.
+// The score can arrive just as Skip is pressed, so whatever takes its place is harmless.
 view Choices() {
   if not game.is_switching and game.medal is not some(:gold) and game.hinted != game.gold_streets {
     <button on.click={game.give_hint()}>"Hint"</button>
   }
   if game.line is not none {
     <button on.click={game.clear()}>"Clear"</button>
-  } else if season.best_line(game.fixture) is some(best) {
+  } else if game.best_line is some(best) {
     <button on.click={game.try_line(best)}>"My best line"</button>
   }
-  if game.medal is some(:gold) and game.fixture.next_to_win(season.golds) is some(next) {
-    <button class="primary" on.click={game.visit(next)}>"Next town"</button>
+  if game.medal is some(:gold) and game.fixture is some(here) and here.next_to_win(season.golds) is some(next) {
+    <button class="primary" on.click={game.visit(:league(next))}>"Next town"</button>
   }
   if game.is_switching {
     <button class="last" on.click={game.skip_to_score()}>"Skip to the score"</button>
+  } else if game.final_score is not none and game.fixture is some(here) {
+    <button class="last" on.click={sharing.copy_link(here)}>"Share this line"</button>
   } else if game.final_score is not none {
-    <button class="last" on.click={sharing.copy_link()}>"Share this line"</button>
+    <span class="last"></span>
   }
 }

@@ -7,7 +7,7 @@ pub view Cones() {
 
   <g
     class="cone-line"
-    class.cheering={game.medal is not none}
+    class.cheering={game.minutes_saved > 0}
     class.refused={game.play is :refused(_)}
     class.stranding={not game.stranded.is_empty()}
   >

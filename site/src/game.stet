@@ -9,6 +9,7 @@ import ./sharing
 import ./towns { Fixture }
 import ./traffic { Stranded }
 import ./wording
+import ./workshop
 
 // A line has `missed` if it crosses no street.
 pub type Play =
@@ -18,7 +19,20 @@ pub type Play =
   | refused(ConeLine)
   | playing(Attempt)
 
-pub var fixture = Fixture.little_braess
+// Each venue has a tab.
+pub type Venue = league(Fixture) | my_town
+
+pub fn Venue.title(self) -> Text {
+  match self {
+    :league(place) => place.town().name
+    :my_town => "My town"
+  }
+}
+
+// What gold asks for, and the streets that win it.
+pub data Gold { minutes: Int, streets: List<Size> }
+
+pub var venue = Venue.league(:little_braess)
 pub var play = Play.waiting
 
 // The driver whose route is picked out on the map.
@@ -28,11 +42,27 @@ var hints_given: Size = 0
 // Whether the line in play came in a link. That's someone else's work, so its medal isn't kept.
 var is_shared = false
 
-pub live plan = @fixture.town()
+pub live fixture: Fixture? = if @venue is :league(place) { place } else { none }
+
+pub live plan = match @venue {
+  :league(place) => place.town()
+  :my_town => workshop.town.town()
+}
+
 pub live drivers = @plan.drivers()
 pub live usual = @plan.usual_traffic()
 
-pub live gold_streets = @plan.crossed_by(ConeLine.through(@plan.gold_line))
+pub live gold: Gold? = match @venue {
+  :league(_) => Gold { minutes: @plan.gold_minutes, streets: @plan.crossed_by(ConeLine.through(@plan.gold_line)) }
+  :my_town => none
+}
+
+pub live best_line: ConeLine? = match @venue {
+  :league(place) => season.best_line(place)
+  :my_town => workshop.best_line
+}
+
+pub live gold_streets: List<Size> = @gold?.streets else []
 pub live hinted: List<Size> = @gold_streets[..min(@hints_given, @gold_streets.size)]
 
 pub live line: ConeLine? = match @play {
@@ -49,7 +79,8 @@ pub live stranded = @usual.stranded_by(@crossed)
 pub live coned_off: List<Size> = if @play is :refused(_) { [] } else { @crossed }
 
 pub live final_score = if @play is :playing(go) { go.score } else { none }
-pub live medal = Medal.earned(@final_score?.minutes_saved() else 0, @plan.gold_minutes)
+pub live minutes_saved = @final_score?.minutes_saved() else 0
+pub live medal: Medal? = if @gold is some(goal) { Medal.earned(@minutes_saved, goal.minutes) } else { none }
 pub live is_switching = @play is :playing(_) and @final_score is none
 
 pub live latest_switcher = if @is_switching and @play is :playing(go) {
@@ -68,12 +99,12 @@ tested claim if @play is :playing(go) {
 
 tested claim if @play is :refused(_) { not @stranded.is_empty() }
 
-pub fn visit(next: Fixture) {
-  if next == @fixture { return }
+pub fn visit(next: Venue) {
+  if next == @venue { return }
 
   // This comes first, so that the line is entered for the town where it was drawn.
   clear()
-  @fixture = next
+  @venue = next
   @followed = none
   @hints_given = 0
 }
@@ -93,6 +124,11 @@ pub fn clear() {
   if @is_switching { score_unseen() }
   sharing.forget_link()
   @play = :waiting
+}
+
+// This is for a line whose town has changed under it, which leaves nowhere to enter it.
+pub fn drop_line() {
+  (@play, @followed) = (:waiting, none)
 }
 
 pub fn start_line(start: Point) {
@@ -124,7 +160,7 @@ pub fn try_line(laid: ConeLine, is_from_link: Bool = false) {
 
 // This is for a page that has just opened, so there's nothing to move on from.
 pub fn replay_shared(place: Fixture, laid: ConeLine) {
-  @fixture = place
+  @venue = :league(place)
   try_line(laid, is_from_link: true)
 }
 
@@ -136,14 +172,17 @@ pub fn skip_to_score() -> ignorable Bool {
 
 fn score_unseen() {
   is_new_best = skip_to_score()
-  if is_new_best and @final_score is some(final) {
-    toasts.show(wording.new_best(@plan, final.minutes_saved()), kind: :success)
+  if is_new_best {
+    toasts.show(wording.new_best(@venue.title(), @minutes_saved), kind: :success)
   }
 }
 
 fn enter_any_score() -> ignorable Bool {
   if @play is :playing(go) and go.score is some(final) and not @is_shared {
-    return season.enter(@fixture, go.line, final.minutes_saved())
+    return match @venue {
+      :league(place) => season.enter(place, go.line, final.minutes_saved())
+      :my_town => workshop.enter(go.line)
+    }
   }
 
   false

@@ -1,7 +1,6 @@
 import ./blueprint { copy_of, line }
 import ./edits { LikelyEdit }
 import ./geometry { Point }
-import ./towns { Fixture }
 
 fn old_bridge() -> ConeLine { line(Point(260, 300), Point(360, 300)) }
 fn new_bridge() -> ConeLine { line(Point(540, 215), Point(660, 215)) }

@@ -51,3 +51,6 @@ pub fn car_counts(tab: BrowserTab) -> Text { tab.texts(css(".signpost .cars")).j
 pub const across_the_zip = [(370.0, 235.0), (530.0, 235.0)]
 pub const across_town = [(250.0, 30.0), (250.0, 570.0)]
 pub const usual_counts = "16 cars, 0 cars, 0 cars, 16 cars, 16 cars"
+
+pub fn my_best(tab: BrowserTab) -> Text { tab.texts(css(".my-best")).join("") }
+pub fn street_names(tab: BrowserTab) -> List<Text> { tab.texts(css(".signpost .name")) }

@@ -1,15 +1,17 @@
 // Draws the water, the houses and the trees.
+import ./game
 import ./landscape
 import ./pose
-import ./towns { Fixture }
 
-pub view Scenery(fixture: Fixture) {
-  live water = landscape.water(fixture)
+pub view Scenery() {
+  live land = if game.fixture is some(fixture) { landscape.of_league(fixture) } else { landscape.of_built(game.plan) }
 
-  <path class="shore" d={pose.outline(@water.arc)} stroke-width={@water.width + 10.0}/>
-  <path class="water" d={pose.outline(@water.arc)} stroke-width={@water.width}/>
-  <path class="depths" d={pose.outline(@water.arc)} stroke-width={@water.width - 20.0}/>
-  for i, ornament in landscape.ornaments(fixture) key i {
+  if @land.water is some(water) {
+    <path class="shore" d={pose.outline(water.arc)} stroke-width={water.width + 10.0}/>
+    <path class="water" d={pose.outline(water.arc)} stroke-width={water.width}/>
+    <path class="depths" d={pose.outline(water.arc)} stroke-width={water.width - 20.0}/>
+  }
+  for i, ornament in @land.ornaments key i {
     <g class="{ornament.look.name} shade-{ornament.shade}" transform={ornament.pose.transform()}>
       match ornament.look {
         :house => <House/>

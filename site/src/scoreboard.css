@@ -11,6 +11,9 @@ p { margin: 0; }
 .tally li { margin: 0; color: var(--same); font-size: 0.8rem; }
 .tally strong { color: var(--outcome); font-size: 1.05rem; }
 
+.my-best { padding: 8px; border-radius: 10px; background: #0d0f13; color: var(--same); text-align: center; }
+.my-best strong { color: var(--sooner); }
+
 .medals { display: flex; gap: 2px; margin: 0; padding: 0; list-style: none; }
 .medals li {
   display: flex;

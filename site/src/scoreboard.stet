@@ -3,6 +3,7 @@ import icons { Icon }
 import ./game
 import ./score { Medal, Outcome }
 import ./wording
+import ./workshop
 
 pub view Scoreboard() {
   live outcome = game.final_score.map(final => Outcome.of(-final.minutes_saved()))
@@ -16,7 +17,7 @@ pub view Scoreboard() {
       </div>
     </div>
     <Tally/>
-    <Medals/>
+    if game.gold is some(gold) { <Medals gold_minutes={gold.minutes}/> } else { <MyBest/> }
   </section>
 }
 
@@ -48,7 +49,17 @@ view Tally() {
   </ul>
 }
 
-view Medals() {
+pub view MyBest() {
+  <p class="my-best">
+    if workshop.best_saving is some(minutes) {
+      "My best saves " <strong>{minutes.with_noun("minute", "minutes")}</strong>
+    } else {
+      "No best saving yet"
+    }
+  </p>
+}
+
+view Medals(gold_minutes: Int) {
   <ul class="medals">
     for medal in Medal.all {
       <li class={medal.name} class.earned={game.medal == medal}>
@@ -57,7 +68,7 @@ view Medals() {
           <strong>
             if game.medal == medal { "{medal.title}!" } else { {medal.title} }
           </strong>
-          <small>"Save {medal.minutes_needed(game.plan.gold_minutes)} min"</small>
+          <small>"Save {medal.minutes_needed(gold_minutes)} min"</small>
         </div>
       </li>
     }

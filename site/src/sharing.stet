@@ -30,13 +30,13 @@ pub fn forget_link() {
   window.history.replace_state(window.history.state, "", address)
 }
 
-pub action copy_link() {
+pub action copy_link(fixture: Fixture) {
   skip if running
 
   line = game.line else return
   here = window.location
   if await Clipboard.write(
-    "{here.origin}{here.pathname}?town={game.fixture.name}&line={line.code()}"
+    "{here.origin}{here.pathname}?town={fixture.name}&line={line.code()}"
   ) {
     toasts.show("Copied a link that replays this line.", kind: :success)
   } else {

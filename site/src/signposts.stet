@@ -14,7 +14,7 @@ pub fn place(roads: [Road], has_large_names: Bool = false) -> List<Signpost> {
   var placed = List<Signpost>()
   for road in roads {
     others = roads.filter(other => other.name != road.name)
-    taken = others.flat_map(other => other.path) + placed.map(post => post.sign)
+    taken = others.flat_map(other => pose.dots(other.path)) + placed.map(post => post.sign)
     names: List<Point> = if has_large_names { placed.map(post => post.name.point()) } else { [] }
 
     // An avenue is wide enough to touch a large name.
@@ -37,11 +37,11 @@ pub fn place(roads: [Road], has_large_names: Bool = false) -> List<Signpost> {
 
 const margin = 30
 
-// How far it is to the nearest thing that's in the way. There's no room at the edge of the map, or
-// by a large name.
+// How far it is to the nearest thing that's in the way. There's no room by a large name, and
+// the edge of the map is worse still.
 fn room_at(spot: Point, taken: [Point], large_names: [Point]) -> F64 {
-  if large_names.any(name => name.distance_to(spot) < large_name_reach) { return 0.0 }
-
   is_inside = margin <= spot.x <= map_width - margin and margin <= spot.y <= map_height - margin
-  if is_inside { taken.map(point => point.distance_to(spot)).min() else 0.0 } else { 0.0 }
+  if not is_inside { return -1.0 }
+  if large_names.any(name => name.distance_to(spot) < large_name_reach) { return 0.0 }
+  taken.map(point => point.distance_to(spot)).min() else 0.0
 }

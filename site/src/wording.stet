@@ -41,9 +41,9 @@ pub fn verdict(minutes_saved: Int) -> Text {
   "A draw. The town saves no time at all."
 }
 
-pub fn new_best(plan: Town, minutes_saved: Int) -> Text {
+pub fn new_best(town: Str, minutes_saved: Int) -> Text {
   minutes = minutes_saved.with_noun("minute", "minutes")
-  "Your line in {plan.name} saved {minutes}, and is your new best."
+  "Your line in {town} saved {minutes}, and is your new best."
 }
 
 // This works in whole numbers, since a float would round 42.65 down.
