@@ -77,12 +77,14 @@
 
 /* The map is as wide as it can be while it and the commentary still fit the window's height. */
 .stadium {
+  --taken: 205px;
   display: grid;
-  grid-template-columns: minmax(0, max(660px, (100dvh - 205px) * 1.5)) minmax(330px, 1fr);
+  grid-template-columns: minmax(0, max(660px, (100dvh - var(--taken)) * 1.5)) minmax(330px, 1fr);
   align-items: start;
   gap: 16px;
   padding: 0;
 }
+.stadium:has(.town-bar) { --taken: 251px; }
 .pitch, .stand { display: grid; grid-template-columns: minmax(0, 1fr); gap: 10px; }
 
 .panel {

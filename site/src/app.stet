@@ -3,6 +3,7 @@ import widgets/tabs
 import widgets/toasts
 import widgets/tooltips
 import ./board
+import ./builder
 import ./cars
 import ./commentary
 import ./game { Venue }
@@ -12,6 +13,7 @@ import ./report
 import ./roster
 import ./scoreboard
 import ./season
+import ./town_bar
 import ./towns { Fixture }
 
 view Page() {
@@ -34,8 +36,11 @@ view Page() {
     <Fixtures/>
     <main>
       <tabs.Panel id="towns" class="stadium">
+        if game.fixture is none { <town_bar.TownBar/> }
         <div class="pitch"><board.Board/><commentary.Commentary/></div>
-        <div class="stand"><scoreboard.Scoreboard/><roster.Roster/><guide.Key/></div>
+        <div class="stand">
+          if game.is_building { <builder.Builder/> } else { <scoreboard.Scoreboard/><roster.Roster/><guide.Key/> }
+        </div>
         if game.final_score is not none { <report.Report/> }
       </tabs.Panel>
     </main>

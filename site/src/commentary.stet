@@ -5,10 +5,12 @@ import ./game
 import ./season
 import ./sharing
 import ./wording
+import ./workshop
 
 data Remark { headline: Text, detail: Text }
 
 live remark = match game.play {
+  :waiting if game.is_building => while_building()
   :waiting => Remark {
     headline: "Drag a line of cones across the streets you want to close.",
     detail: if game.hinted.is_empty() { story() } else { hint() },
@@ -45,6 +47,16 @@ fn hint() -> Text {
   }
 }
 
+fn while_building() -> Remark {
+  headline = if game.is_unfinished {
+    "This town can't be played yet. {wording.missing(workshop.town)}"
+  } else {
+    "Ready to play. The usual evening takes {game.usual.total_minutes().with_commas()} min in all."
+  }
+
+  Remark { headline, detail: "" }
+}
+
 fn while_drawing(line: ConeLine) -> Remark {
   detail = "{line.cones_left().with_noun("cone", "cones")} left. Escape cancels."
   if not game.stranded.is_empty() { return Remark { headline: "Careful! {@stranding}", detail } }
@@ -71,12 +83,12 @@ fn while_playing(go: Attempt) -> Remark {
 }
 
 pub view Commentary() {
-  <div class="commentary" class.foul={not game.stranded.is_empty()} tabindex="-1">
+  <div class="commentary" class.foul={not game.stranded.is_empty() or game.is_unfinished} tabindex="-1">
     <div class="words">
       <p class="headline" role="status">{@remark.headline}</p>
       <p class="detail">{@remark.detail}</p>
     </div>
-    if game.play is not :drawing(_) { <Choices/> }
+    if game.play is not :drawing(_) and not game.is_building { <Choices/> }
   </div>
 }
 

@@ -6,6 +6,7 @@ import ./geometry { Point }
 import ./score { Medal }
 import ./season
 import ./sharing
+import ./town { Town }
 import ./towns { Fixture }
 import ./traffic { Stranded }
 import ./wording
@@ -35,6 +36,8 @@ pub data Gold { minutes: Int, streets: List<Size> }
 pub var venue = Venue.league(:little_braess)
 pub var play = Play.waiting
 
+var has_chosen_to_build = false
+
 // The driver whose route is picked out on the map.
 pub var followed: Size? = none
 var hints_given: Size = 0
@@ -49,8 +52,13 @@ pub live plan = match @venue {
   :my_town => workshop.town.town()
 }
 
-pub live drivers = @plan.drivers()
-pub live usual = @plan.usual_traffic()
+// An unfinished town can only be built, and has nobody on its streets.
+pub live is_unfinished = @venue is :my_town and not workshop.town.is_finished()
+pub live is_building = @has_chosen_to_build or @is_unfinished
+live peopled = if @is_unfinished { Town { ..@plan, crews: [] } } else { @plan }
+
+pub live drivers = @peopled.drivers()
+pub live usual = @peopled.usual_traffic()
 
 pub live gold: Gold? = match @venue {
   :league(_) => Gold { minutes: @plan.gold_minutes, streets: @plan.crossed_by(ConeLine.through(@plan.gold_line)) }
@@ -98,6 +106,7 @@ tested claim if @play is :playing(go) {
 }
 
 tested claim if @play is :refused(_) { not @stranded.is_empty() }
+tested claim if @is_building { @venue is :my_town and @play is :waiting }
 
 pub fn visit(next: Venue) {
   if next == @venue { return }
@@ -107,7 +116,17 @@ pub fn visit(next: Venue) {
   @venue = next
   @followed = none
   @hints_given = 0
+  @has_chosen_to_build = false
 }
+
+pub fn build() {
+  visit(:my_town)
+  clear()
+  @followed = none
+  @has_chosen_to_build = true
+}
+
+pub fn stop_building() { @has_chosen_to_build = false }
 
 pub fn toggle_following(driver: Size) {
   @followed = if @followed == driver { none } else { driver }
@@ -132,6 +151,7 @@ pub fn drop_line() {
 }
 
 pub fn start_line(start: Point) {
+  if @is_building { return }
   clear()
   @play = :drawing(ConeLine(start))
 }

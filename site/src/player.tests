@@ -54,3 +54,24 @@ pub const usual_counts = "16 cars, 0 cars, 0 cars, 16 cars, 16 cars"
 
 pub fn my_best(tab: BrowserTab) -> Text { tab.texts(css(".my-best")).join("") }
 pub fn street_names(tab: BrowserTab) -> List<Text> { tab.texts(css(".signpost .name")) }
+
+pub const best_of_112 = "My best saves 112 minutes"
+pub const no_best = "No best saving yet"
+
+pub fn open_builder() -> BrowserTab {
+  tab = open_town("My town")
+  tab.click("Build")
+  tab
+}
+
+pub fn start_again(tab: BrowserTab, choice: Str) {
+  tab.click("Start again")
+  tab.click(choice)
+}
+
+pub fn town_name(tab: BrowserTab) -> Text { tab.texts(css(".town-name")).join("") }
+
+pub fn name_town(tab: BrowserTab, name: Str) {
+  tab.type("Town's name", name)
+  tab.press("enter")
+}

@@ -1,4 +1,7 @@
 // Puts the game's facts into words.
+import ./blueprint { Blueprint }
+import ./limits { Breach, clearance, junction_gap, longest_name, max_crews, max_drivers, max_minutes, max_streets }
+import ./streets { max_junctions }
 import ./town { Driver, Town }
 import ./traffic { Switch }
 
@@ -44,6 +47,35 @@ pub fn verdict(minutes_saved: Int) -> Text {
 pub fn new_best(town: Str, minutes_saved: Int) -> Text {
   minutes = minutes_saved.with_noun("minute", "minutes")
   "Your line in {town} saved {minutes}, and is your new best."
+}
+
+pub fn refusal(breach: Breach) -> Text {
+  match breach {
+    :name_length => "A name needs 1 to {longest_name} characters."
+    :too_many_junctions => "A town can have up to {max_junctions} junctions."
+    :near_edge => "A junction has to be at least {clearance} from the map's edge."
+    :near_junction => "Junctions have to be at least {junction_gap} apart."
+    :near_street(name) => "{name} would pass less than {clearance} from a junction that it doesn't end at."
+    :too_many_streets => "A town can have up to {max_streets} streets."
+    :minutes => "A street takes 1 to {max_minutes} whole minutes."
+    :same_ends => "A street joins two different junctions."
+    :already_joined(name) => "{name} already joins those junctions."
+    :crossing(name, other) => "{name} would cross {other}."
+    :name_taken(name) => "There's already a street called {name}."
+    :too_many_crews => "A town can have up to {max_crews} crews."
+    :drivers => "Each crew needs at least one driver, and a town can have up to {max_drivers} in all."
+    :trade_taken(trade) => "There's already a crew of {trade.crew.lower_ascii()}."
+    :shared_junction => "A junction can hold only one workplace or home."
+    :junction_in_use => "A junction can't be removed while it holds a workplace or a home."
+    :no_such_part => "That's no longer in the town."
+  }
+}
+
+// Says what an unfinished town still needs.
+pub fn missing(town: Blueprint) -> Text {
+  if town.sketch.crews.is_empty() { return "It needs a crew, with a workplace and a home." }
+  crews = town.cut_off().map(crew => "{crew.trade.crew.lower_ascii()}")
+  "The {list(crews)} have no way home."
 }
 
 // This works in whole numbers, since a float would round 42.65 down.

@@ -1,11 +1,15 @@
-// Keeps My town in the browser.
+// Keeps My town in the browser, and the edits that can be undone.
 import storage
+import extra/undo
+import widgets/toasts
 import ./blueprint { Blueprint }
 import ./cone_line { ConeLine }
+import ./edits { Edit }
 import ./game
 import ./my_town { MyTown, play_alike }
 import ./town_file { TownFile }
 import ./towns { Fixture }
+import ./wording
 
 const first_town = MyTown { town: Blueprint.copy_of(Fixture.little_braess.town()) }
 
@@ -18,7 +22,9 @@ live saved = storage.slot(
 
 // The page shows this and not the slot, so a town and the line in it always change together.
 var mine = @saved.value.opened()
+var history = undo.History<MyTown>.new(max_steps: Size.largest())
 
+pub live can_undo = @history.can_undo()
 pub live town = @mine.town
 pub live best_saving = @mine.best_saving()
 pub live best_line: ConeLine? = if @best_saving is none { none } else { @mine.best_line }
@@ -32,17 +38,54 @@ fn keep(next: MyTown) {
 fn catch_up() {
   newest = @saved.value.opened()
   if game.venue is :my_town and not play_alike(newest.town, @town) { game.drop_line() }
+  if newest.town != @town {
+    // Undo would erase the other tab's work.
+    @history.clear()
+    if game.is_building { toasts.show("My town was changed in another tab.") }
+  }
+
   @mine = newest
+}
+
+// Catches up before a save, in case the news hasn't come yet. Returns the town that was on show.
+fn look_again() -> ignorable Blueprint {
+  shown = copy @town
+  @saved.read_again()
+  catch_up()
+  shown
 }
 
 // Returns true if the line is the new best.
 pub fn enter(line: ConeLine) -> Bool {
-  played = copy @town
-  @saved.read_again()
-  catch_up()
-
+  played = look_again()
   var next = copy @mine
   is_new_best = play_alike(played, next.town) and next.enter(line)
   if is_new_best { keep(next) }
   is_new_best
+}
+
+// Fails with a `Breach` if the edit is refused.
+pub fn make(change: Edit) {
+  game.build()
+
+  // If the town isn't the one that the player saw, the edit could land on the wrong street.
+  seen = look_again()
+  if seen != @town and change is not :start_again(_) { return }
+
+  next = @mine.edited(change)
+  if next == @mine { return }
+  @history.record(@mine)
+  keep(next)
+}
+
+// This is for an edit that has no form in which to say why it's refused.
+pub fn make_or_warn(change: Edit) {
+  make(change) catch breach { toasts.show(wording.refusal(breach), kind: :warning) }
+}
+
+pub fn undo_edit() {
+  game.build()
+  look_again()
+  var before = copy @mine
+  if @history.undo(edit before) { keep(@mine.undone_to(before)) }
 }

@@ -1,12 +1,11 @@
 import json
 import test_tabs { BrowserTab, css, wait }
 import ./blueprint { copy_of }
-import ./player { across_the_zip, detail, go_to, headline, my_best, notices, open_town }
+import ./player {
+  across_the_zip, best_of_112, detail, go_to, headline, my_best, no_best, notices, open_town,
+}
 
 with test_tabs
-
-const best_of_112 = "My best saves 112 minutes"
-const no_best = "No best saving yet"
 
 test "My town begins as Little Braess, and keeps its own best with no medal or hint" {
   tab = open_town("My town")

@@ -1,0 +1,29 @@
+// Goes above the map outside the league, where a tab doesn't give the town's name.
+import icons { Icon }
+import ./game
+import ./workshop
+
+pub view TownBar() {
+  <div class="town-bar">
+    <h2 class="town-name">{game.plan.name}</h2>
+    <div class="segmented" role="group" aria-label="Mode">
+      <button aria-pressed={game.is_building} on.click={game.build()}>
+        <Icon name={icons.hammer}/>"Build"
+      </button>
+      <button
+        aria-pressed={not game.is_building}
+        disabled={game.is_unfinished}
+        on.click={game.stop_building()}
+      >
+        <Icon name={icons.traffic_cone}/>"Play"
+      </button>
+    </div>
+    if game.is_building {
+      <div class="tools">
+        <button disabled={not workshop.can_undo} on.click={workshop.undo_edit()}>
+          <Icon name={icons.undo_2}/>"Undo"
+        </button>
+      </div>
+    }
+  </div>
+}
