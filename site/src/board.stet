@@ -13,7 +13,9 @@ const narrow_screen = "(max-width: 600px) and (orientation: portrait)"
 const phone_screen = "{narrow_screen}, (max-height: 480px) and (orientation: landscape)"
 
 // On a phone the map lies on its side, which makes it half as large again.
-var is_turned = Window.matches_media(narrow_screen)
+pub var is_turned = Window.matches_media(narrow_screen)
+pub live view_box = if @is_turned { "0 0 {map_height} {map_width}" } else { "0 0 {map_width} {map_height}" }
+pub live turning: Text? = if @is_turned { "translate({map_height} 0) rotate(90)" } else { none }
 
 // Whichever way a phone is held, its map is small enough to need larger street names.
 var has_large_names = Window.matches_media(phone_screen)
@@ -56,9 +58,7 @@ pub view Board() {
     id="map"
     class="map town-{game.fixture?.name else "built"}"
     class.turned={@is_turned}
-    viewBox={
-      if @is_turned { "0 0 {map_height} {map_width}" } else { "0 0 {map_width} {map_height}" }
-    }
+    viewBox={@view_box}
     role="application"
     aria-label="Map of {game.plan.name}"
     aria-description="The arrow keys move a cursor. Enter starts a line of cones, and finishes it."
@@ -70,12 +70,13 @@ pub view Board() {
     on.pointerup={pen.release(event.id)}
     on.pointercancel={pen.interrupt(event.id)}
   >
-    <g key={game.venue} transform={if @is_turned { "translate({map_height} 0) rotate(90)" }}>
+    <g key={game.venue} transform={@turning}>
       <scenery.Scenery/>
       <roads.Roads/>
       <roster.FollowedRoute/>
       <roads.Signs is_turned={@is_turned} has_large_names={@has_large_names}/>
       <cars.Cars key={game.plan}><roads.Places/></cars.Cars>
+      if game.is_building { <roads.JunctionNumbers/> }
       <coach.Hints/>
       <coach.Demonstration has_large_names={@has_large_names}/>
       <cones.Cones/>

@@ -75,3 +75,13 @@ pub fn name_town(tab: BrowserTab, name: Str) {
   tab.type("Town's name", name)
   tab.press("enter")
 }
+
+pub fn open_street(tab: BrowserTab, name: Str) { tab.click(css(".chip.street", showing: name)) }
+
+// Fills in the form that's open, and sends it.
+pub fn fill(tab: BrowserTab, entries: [(Str, Str)]) {
+  for (label, text) in entries { tab.type(label, text) }
+  tab.click(css("dialog .primary"))
+}
+
+pub fn signs(tab: BrowserTab) -> Text { tab.texts(css(".signpost .minutes")).join(", ") }

@@ -30,3 +30,6 @@ text { text-anchor: middle; dominant-baseline: central; fill: var(--ink); }
 .building { fill: var(--crew); stroke: var(--ink); stroke-width: 2.5; stroke-linejoin: round; }
 .emblem { color: var(--ink); font-size: 24px; }
 .place text { font-size: 11px; font-weight: 700; }
+
+.junction-number circle { fill: var(--paper); stroke: var(--ink); stroke-width: 2; }
+.junction-number text { font-size: 14px; font-weight: 800; }

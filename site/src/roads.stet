@@ -73,6 +73,19 @@ pub view Places() {
   }
 }
 
+// While a town is being built, the forms know its junctions by these.
+pub view JunctionNumbers() {
+  for junction, at in game.plan.junctions key junction {
+    is_built_on = game.plan.crews.any(crew => crew.work == junction or crew.home == junction)
+    <Upright at={at}>
+      <g class="junction-number" transform={if is_built_on { "translate(27 -25)" }}>
+        <circle r="12"/>
+        <text>"{junction + 1}"</text>
+      </g>
+    </Upright>
+  }
+}
+
 view Badge(trade: Trade, label: Str) {
   <g class="emblem" transform="translate(-12 -18)"><TradeIcon trade={trade}/></g>
   <text y="16">{label}</text>

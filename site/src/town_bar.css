@@ -3,7 +3,7 @@
   flex-wrap: wrap;
   grid-column: 1 / -1;
   align-items: center;
-  gap: 6px 16px;
+  gap: 6px 12px;
   margin: -2px 0 -6px;
 }
 
@@ -11,6 +11,7 @@
 .town-name {
   flex: 1 1 0;
   min-width: 0;
+  margin: 0;
   overflow: hidden;
   font-size: 1.3rem;
   font-weight: 800;
@@ -18,11 +19,6 @@
   white-space: pre;
 }
 .tools { display: flex; justify-content: space-between; gap: 8px; }
-
-@media (min-width: 761px) {
-  .town-name { order: -2; }
-  .tools { order: -1; }
-}
 
 @media (max-width: 760px) {
   .town-name { font-size: 1.05rem; }

@@ -5,7 +5,6 @@ import ./workshop
 
 pub view TownBar() {
   <div class="town-bar">
-    <h2 class="town-name">{game.plan.name}</h2>
     <div class="segmented" role="group" aria-label="Mode">
       <button aria-pressed={game.is_building} on.click={game.build()}>
         <Icon name={icons.hammer}/>"Build"
@@ -18,6 +17,7 @@ pub view TownBar() {
         <Icon name={icons.traffic_cone}/>"Play"
       </button>
     </div>
+    <h2 class="town-name">{game.plan.name}</h2>
     if game.is_building {
       <div class="tools">
         <button disabled={not workshop.can_undo} on.click={workshop.undo_edit()}>

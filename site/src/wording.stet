@@ -1,7 +1,7 @@
 // Puts the game's facts into words.
 import ./blueprint { Blueprint }
 import ./limits { Breach, clearance, junction_gap, longest_name, max_crews, max_drivers, max_minutes, max_streets }
-import ./streets { max_junctions }
+import ./streets { Kind, max_junctions }
 import ./town { Driver, Town }
 import ./traffic { Switch }
 
@@ -47,6 +47,12 @@ pub fn verdict(minutes_saved: Int) -> Text {
 pub fn new_best(town: Str, minutes_saved: Int) -> Text {
   minutes = minutes_saved.with_noun("minute", "minutes")
   "Your line in {town} saved {minutes}, and is your new best."
+}
+
+pub table kind(street: Kind) -> Str {
+  :avenue => "Avenue"
+  :lane => "Lane"
+  :shortcut => "Shortcut"
 }
 
 pub fn refusal(breach: Breach) -> Text {

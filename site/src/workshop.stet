@@ -5,6 +5,7 @@ import widgets/toasts
 import ./blueprint { Blueprint }
 import ./cone_line { ConeLine }
 import ./edits { Edit }
+import ./forms
 import ./game
 import ./my_town { MyTown, play_alike }
 import ./town_file { TownFile }
@@ -39,8 +40,9 @@ fn catch_up() {
   newest = @saved.value.opened()
   if game.venue is :my_town and not play_alike(newest.town, @town) { game.drop_line() }
   if newest.town != @town {
-    // Undo would erase the other tab's work.
+    // Undo, or a form that's open, would erase the other tab's work.
     @history.clear()
+    forms.close()
     if game.is_building { toasts.show("My town was changed in another tab.") }
   }
 
