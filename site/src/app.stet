@@ -13,6 +13,7 @@ import ./report
 import ./roster
 import ./scoreboard
 import ./season
+import ./tools
 import ./town_bar
 import ./towns { Fixture }
 
@@ -21,7 +22,10 @@ view Page() {
     class="league dark"
     class.held={pen.held_page_height is not none}
     style.--held-height="{pen.held_page_height else 0.0}px"
-    on.keydown.escape={game.cancel_line()}
+    on.keydown.escape={
+      game.cancel_line()
+      tools.cancel()
+    }
   >
     <header class="masthead">
       <img src="/cone.svg" alt="" width="44" height="44"/>

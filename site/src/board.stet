@@ -8,9 +8,13 @@ import ./pen
 import ./roads
 import ./roster
 import ./scenery
+import ./survey
 
 const narrow_screen = "(max-width: 600px) and (orientation: portrait)"
 const phone_screen = "{narrow_screen}, (max-height: 480px) and (orientation: landscape)"
+
+const playing_keys = "The arrow keys move a cursor. Enter starts a line of cones, and finishes it."
+const building_keys = "The arrow keys move a cursor. Enter uses the tool, and Space picks up a junction."
 
 // On a phone the map lies on its side, which makes it half as large again.
 pub var is_turned = Window.matches_media(narrow_screen)
@@ -42,7 +46,7 @@ fn press_key(event: KeyEvent) {
     "ArrowRight" => nudge(1, 0)
     "ArrowUp" => nudge(0, -1)
     "ArrowDown" => nudge(0, 1)
-    "Enter" | " " => if not event.repeat { pen.start_or_finish_at_cursor() }
+    "Enter" | " " => if not event.repeat { pen.press_at_cursor(is_space: event.key == " ") }
     else => return
   }
 
@@ -61,13 +65,15 @@ pub view Board() {
     viewBox={@view_box}
     role="application"
     aria-label="Map of {game.plan.name}"
-    aria-description="The arrow keys move a cursor. Enter starts a line of cones, and finishes it."
+    aria-description={if game.is_building { building_keys } else { playing_keys }}
     tabindex="0"
     on.keydown={press_key(event)}
     on.blur={pen.put_down()}
     on.pointerdown={if event.button == 0 { pen.press(event.id, point_under(event)) }}
     on.pointermove={pen.move(event.id, point_under(event))}
     on.pointerup={pen.release(event.id)}
+    on.click={pen.click()}
+    on.pointerleave={pen.hover(none)}
     on.pointercancel={pen.interrupt(event.id)}
   >
     <g key={game.venue} transform={@turning}>
@@ -76,7 +82,7 @@ pub view Board() {
       <roster.FollowedRoute/>
       <roads.Signs is_turned={@is_turned} has_large_names={@has_large_names}/>
       <cars.Cars key={game.plan}><roads.Places/></cars.Cars>
-      if game.is_building { <roads.JunctionNumbers/> }
+      if game.is_building { <roads.JunctionNumbers/><survey.Survey/> }
       <coach.Hints/>
       <coach.Demonstration has_large_names={@has_large_names}/>
       <cones.Cones/>

@@ -4,6 +4,7 @@ import ./cone_line { ConeLine }
 import ./game
 import ./season
 import ./sharing
+import ./tools
 import ./wording
 import ./workshop
 
@@ -54,7 +55,13 @@ fn while_building() -> Remark {
     "Ready to play. The usual evening takes {game.usual.total_minutes().with_commas()} min in all."
   }
 
-  Remark { headline, detail: "" }
+  detail = match (tools.objection, tools.anchor) {
+    (some(breach), _) => "Careful! {wording.refusal(breach)}"
+    (none, some(junction)) => "Now pick the junction to join to junction {junction + 1}."
+    (none, none) => Text(tools.tool.advice)
+  }
+
+  Remark { headline, detail }
 }
 
 fn while_drawing(line: ConeLine) -> Remark {

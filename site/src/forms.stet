@@ -102,7 +102,7 @@ view StreetForm(place: Size?, first: SketchedStreet) {
         <JunctionPicker label="To" junction={edit @street.to}/>
       </div>
     }
-    <label>"Name" <input autocomplete="off" value={edit @street.name}/></label>
+    <label>"Name" <input autocomplete="off" autofocus value={edit @street.name}/></label>
     <div class="pair">
       <label>
         "Kind"

@@ -151,7 +151,6 @@ pub fn drop_line() {
 }
 
 pub fn start_line(start: Point) {
-  if @is_building { return }
   clear()
   @play = :drawing(ConeLine(start))
 }

@@ -59,6 +59,12 @@ view Rules() {
       "With a keyboard, Tab to the map. The arrows move a cursor, and Enter starts and finishes a "
       "line."
     </p>
+    <h3>"Building your own town"</h3>
+    <p>
+      "In My town, press Build, and choose a tool above the map. With a keyboard, Enter uses the tool "
+      "at the cursor, and Space picks up a junction and puts it down. Once a line saves time there, "
+      "you can challenge a friend to beat it."
+    </p>
     <h3>"How can closing a street help?"</h3>
     <p>
       "Drivers count their own minutes, and not the one that they add for everyone else in a lane. "

@@ -1,14 +1,22 @@
-// Turns a drag on the map, or the arrow keys, into a line of cones.
+// Turns a drag on the map, or the arrow keys, into a line of cones. While My town is being built, the
+// pointer works the tools instead.
 import page
 import ./game
 import ./geometry { Point }
+import ./tools
 
 // A press only starts a line once it has moved this far, so a stray click doesn't wipe the score.
 const shortest_drag = 8.0
 
+// A builder taps as well as drags, and a finger that wobbles shouldn't move a junction.
+const shortest_building_drag = 16.0
+
 data Drag { pointer: Int, start: Point, page_height: F64, has_begun: Bool = false }
 
 var drag: Drag? = none
+
+// Where the last press was, if it never became a drag.
+var tapped: Point? = none
 
 // A new line takes the last one's report away. If the page got shorter it would scroll, and the map
 // would jump under the pointer. So the page keeps its height until the drag is over.
@@ -29,44 +37,60 @@ pub fn press(pointer: Int, at: Point) {
 }
 
 pub fn move(pointer: Int, to: Point) {
-  held = @drag else return
+  held = @drag else return hover(to)
   if held.pointer != pointer { return }
   if not held.has_begun {
-    if held.start.distance_to(to) < shortest_drag { return }
-    game.start_line(held.start)
+    shortest = if game.is_building { shortest_building_drag } else { shortest_drag }
+    if held.start.distance_to(to) < shortest { return }
+    if game.is_building { tools.grab(held.start) } else { game.start_line(held.start) }
     @drag = Drag { ..held, has_begun: true }
   }
 
-  game.extend_line(to)
+  if game.is_building { tools.aim_at(to) } else { game.extend_line(to) }
+}
+
+pub fn hover(spot: Point?) {
+  if game.is_building and @drag is none { tools.aim_at(spot) }
 }
 
 pub fn release(pointer: Int) {
-  if @drag?.pointer != pointer { return }
+  held = @drag else return
+  if held.pointer != pointer { return }
+  if not held.has_begun { @tapped = held.start }
   @drag = none
-  game.finish_line()
+  if game.is_building { tools.let_go() } else { game.finish_line() }
+}
+
+// A tap waits for its click. If it opened a form any sooner, a finger's click would land on that.
+pub fn click() {
+  if @tapped.take() is some(at) and game.is_building { tools.tap(at) }
 }
 
 pub fn interrupt(pointer: Int) {
   if @drag?.pointer == pointer { put_down() }
 }
 
-// Abandons a line that's half drawn.
+// Abandons a line that's half drawn, or whatever a builder is dragging.
 pub fn put_down() {
   @cursor = none
   @drag = none
+  @tapped = none
+  tools.put_down()
   game.cancel_line()
 }
 
 pub fn move_cursor(east: Int, south: Int) {
   if @drag is not none { return }
+  if game.is_building { return tools.move_cursor(east, south) }
   from = @cursor else cursor_home
   to = Point.nearest(F64(from.x + east * cursor_step), F64(from.y + south * cursor_step))
   @cursor = to
   game.extend_line(to)
 }
 
-pub fn start_or_finish_at_cursor() {
+pub fn press_at_cursor(is_space: Bool) {
   if @drag is not none { return }
+  if game.is_building { return tools.press_at_cursor(picks_up: is_space) }
   at = @cursor else cursor_home
   @cursor = at
   if game.play is :drawing(_) { game.finish_line() } else { game.start_line(at) }

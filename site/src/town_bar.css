@@ -24,3 +24,7 @@
   .town-name { font-size: 1.05rem; }
   .tools { width: 100%; }
 }
+
+@media (max-width: 380px) {
+  .tools button { gap: 2px; padding-inline: 5px; font-size: 0.8rem; }
+}

@@ -1,6 +1,7 @@
 // Goes above the map outside the league, where a tab doesn't give the town's name.
 import icons { Icon }
 import ./game
+import ./tools { Tool }
 import ./workshop
 
 pub view TownBar() {
@@ -20,6 +21,14 @@ pub view TownBar() {
     <h2 class="town-name">{game.plan.name}</h2>
     if game.is_building {
       <div class="tools">
+        <div class="segmented" role="group" aria-label="Tool">
+          for tool in Tool.all {
+            <button aria-pressed={tools.tool == tool} on.click={tools.choose(tool)}>
+              <Icon name={if tool == :select { icons.mouse_pointer_2 } else { icons.plus }}/>
+              {tool.title}
+            </button>
+          }
+        </div>
         <button disabled={not workshop.can_undo} on.click={workshop.undo_edit()}>
           <Icon name={icons.undo_2}/>"Undo"
         </button>
