@@ -54,11 +54,13 @@ view Page() {
 }
 
 view Fixtures() {
+  regulars = Fixture.all.map(fixture => Venue.league(fixture)) + [Venue.my_town]
+
   <tabs.Tabs
     id="towns"
     class="fixtures"
     aria-label="Towns"
-    items={Fixture.all.map(fixture => Venue.league(fixture)) + [Venue.my_town]}
+    items={if game.venue is :challenge(_) { regulars + [game.venue] } else { regulars }}
     selected={game.venue}
     on.select={game.visit(value)}
   >
@@ -66,6 +68,7 @@ view Fixtures() {
       match venue {
         :league(fixture) => <MedalWon fixture={fixture}/>
         :my_town => <span class="crest"><Icon name={icons.hard_hat}/></span>
+        :challenge(_) => <span class="crest"><Icon name={icons.swords}/></span>
       }
       {venue.title()}
     }

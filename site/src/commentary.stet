@@ -35,6 +35,8 @@ fn story() -> Text {
   match game.venue {
     :league(_) => game.plan.story
     :my_town => "There are no medals here, and only your own best to beat."
+    :challenge(dare) =>
+      "A friend's line saves {dare.gold_minutes.with_noun("minute", "minutes")} here. Can you beat it?"
   }
 }
 
@@ -71,12 +73,18 @@ fn while_drawing(line: ConeLine) -> Remark {
   Remark { headline: "Closing {wording.short_list(@crossed_names)}…", detail }
 }
 
+fn triumph(minutes_saved: Int) -> Text {
+  :challenge(dare) = game.venue else return ""
+  lead = minutes_saved - dare.gold_minutes
+  if lead > 0 { " You beat the challenge by {lead.with_noun("minute", "minutes")}." } else { "" }
+}
+
 fn while_playing(go: Attempt) -> Remark {
   closed = wording.list(@crossed_names)
   if go.score is some(final) {
     switches = go.switches.size.with_noun("switch", "switches")
     return Remark {
-      headline: wording.verdict(final.minutes_saved()),
+      headline: wording.verdict(final.minutes_saved()) + triumph(final.minutes_saved()),
       detail: "You closed {closed}. After {switches}, nobody can do better alone.",
     }
   }
@@ -115,7 +123,9 @@ view Choices() {
   if game.is_switching {
     <button class="last" on.click={game.skip_to_score()}>"Skip to the score"</button>
   } else if game.final_score is not none and game.fixture is some(here) {
-    <button class="last" on.click={sharing.copy_link(here)}>"Share this line"</button>
+    <button class="last" on.click={sharing.share_line(here)}>"Share this line"</button>
+  } else if game.challenge_on_offer is some(dare) {
+    <button class="last" on.click={sharing.challenge_a_friend(dare)}>"Challenge a friend"</button>
   } else if game.final_score is not none {
     <span class="last"></span>
   }

@@ -1,6 +1,7 @@
 // What's being played, and everything that the player can do to it.
 import widgets/toasts
 import ./attempt { Attempt }
+import ./challenge { Challenge }
 import ./cone_line { ConeLine }
 import ./geometry { Point }
 import ./score { Medal }
@@ -20,13 +21,14 @@ pub type Play =
   | refused(ConeLine)
   | playing(Attempt)
 
-// Each venue has a tab.
-pub type Venue = league(Fixture) | my_town
+// Each venue has a tab. A challenge is gone once the player leaves it.
+pub type Venue = league(Fixture) | my_town | challenge(Challenge)
 
 pub fn Venue.title(self) -> Text {
   match self {
     :league(place) => place.town().name
     :my_town => "My town"
+    :challenge(_) => "Challenge"
   }
 }
 
@@ -50,6 +52,7 @@ pub live fixture: Fixture? = if @venue is :league(place) { place } else { none }
 pub live plan = match @venue {
   :league(place) => place.town()
   :my_town => workshop.town.town()
+  :challenge(dare) => dare.town.town()
 }
 
 // An unfinished town can only be built, and has nobody on its streets.
@@ -63,11 +66,13 @@ pub live usual = @peopled.usual_traffic()
 pub live gold: Gold? = match @venue {
   :league(_) => Gold { minutes: @plan.gold_minutes, streets: @plan.crossed_by(ConeLine.through(@plan.gold_line)) }
   :my_town => none
+  :challenge(dare) => Gold { minutes: dare.gold_minutes, streets: @plan.crossed_by(dare.line) }
 }
 
 pub live best_line: ConeLine? = match @venue {
   :league(place) => season.best_line(place)
   :my_town => workshop.best_line
+  :challenge(_) => none
 }
 
 pub live gold_streets: List<Size> = @gold?.streets else []
@@ -89,6 +94,14 @@ pub live coned_off: List<Size> = if @play is :refused(_) { [] } else { @crossed 
 pub live final_score = if @play is :playing(go) { go.score } else { none }
 pub live minutes_saved = @final_score?.minutes_saved() else 0
 pub live medal: Medal? = if @gold is some(goal) { Medal.earned(@minutes_saved, goal.minutes) } else { none }
+
+// What the line on the map would ask of a friend. The league's lines are shared instead.
+pub live challenge_on_offer: Challenge? = match (@venue, @play) {
+  (:my_town, :playing(go)) if @minutes_saved > 0 => Challenge.of(workshop.town, go.line)
+  (:challenge(dare), :playing(go)) if @minutes_saved > 0 => Challenge.of(dare.town, go.line)
+  else => none
+}
+
 pub live is_switching = @play is :playing(_) and @final_score is none
 
 pub live latest_switcher = if @is_switching and @play is :playing(go) {
@@ -113,6 +126,7 @@ pub fn visit(next: Venue) {
 
   // This comes first, so that the line is entered for the town where it was drawn.
   clear()
+  if @venue is :challenge(_) { sharing.forget_challenge() }
   @venue = next
   @followed = none
   @hints_given = 0
@@ -201,6 +215,7 @@ fn enter_any_score() -> ignorable Bool {
     return match @venue {
       :league(place) => season.enter(place, go.line, final.minutes_saved())
       :my_town => workshop.enter(go.line)
+      :challenge(_) => false
     }
   }
 

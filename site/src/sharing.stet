@@ -1,13 +1,31 @@
-// Links that replay a line for a friend.
+// Links that replay a line for a friend, or challenge them to beat one.
 import browser
 import router
 import widgets/toasts
+import ./challenge { Challenge }
 import ./cone_line { ConeLine }
 import ./game
 import ./towns { Fixture }
 
-task replay_linked_line {
-  code = router.query("line") else return
+task follow_link {
+  if router.query("challenge") is some(code) {
+    open_challenge(code)
+  } else if router.query("line") is some(code) {
+    replay_linked_line(code)
+  }
+}
+
+fn open_challenge(code: Str) {
+  if Challenge.from_code(code) is some(dare) {
+    game.visit(:challenge(dare))
+  } else {
+    toasts.show("That link's town couldn't be read.", kind: :warning)
+    forget_challenge()
+    forget_link()
+  }
+}
+
+fn replay_linked_line(code: Str) {
   if Fixture.from_name(router.query("town") else "") is some(fixture)
       and ConeLine.from_code(code) is some(line) {
     game.replay_shared(fixture, line)
@@ -19,26 +37,35 @@ task replay_linked_line {
   }
 }
 
-// Takes the link out of the address, and leaves whatever else is there.
-pub fn forget_link() {
+pub fn forget_link() { take_from_address(["town", "line"]) }
+
+pub fn forget_challenge() { take_from_address(["challenge"]) }
+
+// Leaves whatever else is in the address.
+fn take_from_address(names: [Str]) {
   address = URL(window.location.href) catch _ { panic("the page's own address is a URL") }
   query = address.search_params
-  if not query.has("town") and not query.has("line") { return }
+  if not names.any(name => query.has(name)) { return }
 
-  query.delete("town")
-  query.delete("line")
+  for name in names { query.delete(name) }
   window.history.replace_state(window.history.state, "", address)
 }
 
-pub action copy_link(fixture: Fixture) {
+pub fn share_line(fixture: Fixture) {
+  line = game.line else return
+  copy_link("town={fixture.name}&line={line.code()}", "Copied a link that replays this line.")
+}
+
+pub fn challenge_a_friend(dare: Challenge) {
+  copy_link("challenge={dare.code()}", "Copied a link that challenges a friend to beat this line.")
+}
+
+action copy_link(query: Text, success: Text) {
   skip if running
 
-  line = game.line else return
   here = window.location
-  if await Clipboard.write(
-    "{here.origin}{here.pathname}?town={fixture.name}&line={line.code()}"
-  ) {
-    toasts.show("Copied a link that replays this line.", kind: :success)
+  if await Clipboard.write("{here.origin}{here.pathname}?{query}") {
+    toasts.show(success, kind: :success)
   } else {
     toasts.show("This browser wouldn't copy the link.", kind: :error)
   }

@@ -5,6 +5,7 @@
   align-items: center;
   gap: 6px 12px;
   margin: -2px 0 -6px;
+  outline: none;
 }
 
 /* It stays on one line, or a new name from another tab could move the map during a drag. */

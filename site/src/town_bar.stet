@@ -5,34 +5,43 @@ import ./tools { Tool }
 import ./workshop
 
 pub view TownBar() {
-  <div class="town-bar">
-    <div class="segmented" role="group" aria-label="Mode">
-      <button aria-pressed={game.is_building} on.click={game.build()}>
-        <Icon name={icons.hammer}/>"Build"
-      </button>
-      <button
-        aria-pressed={not game.is_building}
-        disabled={game.is_unfinished}
-        on.click={game.stop_building()}
-      >
-        <Icon name={icons.traffic_cone}/>"Play"
-      </button>
-    </div>
+  <div class="town-bar" tabindex="-1">
+    if game.venue is :my_town { <Modes/> }
     <h2 class="town-name">{game.plan.name}</h2>
-    if game.is_building {
-      <div class="tools">
-        <div class="segmented" role="group" aria-label="Tool">
-          for tool in Tool.all {
-            <button aria-pressed={tools.tool == tool} on.click={tools.choose(tool)}>
-              <Icon name={if tool == :select { icons.mouse_pointer_2 } else { icons.plus }}/>
-              {tool.title}
-            </button>
-          }
-        </div>
-        <button disabled={not workshop.can_undo} on.click={workshop.undo_edit()}>
-          <Icon name={icons.undo_2}/>"Undo"
-        </button>
-      </div>
+    if game.is_building { <Tools/> }
+    if game.venue is :challenge(dare) {
+      <button on.click={workshop.make_or_warn(:start_again(dare.town))}>"Copy to My town"</button>
     }
+  </div>
+}
+
+view Modes() {
+  <div class="segmented" role="group" aria-label="Mode">
+    <button aria-pressed={game.is_building} on.click={game.build()}>
+      <Icon name={icons.hammer}/>"Build"
+    </button>
+    <button
+      aria-pressed={not game.is_building}
+      disabled={game.is_unfinished}
+      on.click={game.stop_building()}
+    >
+      <Icon name={icons.traffic_cone}/>"Play"
+    </button>
+  </div>
+}
+
+view Tools() {
+  <div class="tools">
+    <div class="segmented" role="group" aria-label="Tool">
+      for tool in Tool.all {
+        <button aria-pressed={tools.tool == tool} on.click={tools.choose(tool)}>
+          <Icon name={if tool == :select { icons.mouse_pointer_2 } else { icons.plus }}/>
+          {tool.title}
+        </button>
+      }
+    </div>
+    <button disabled={not workshop.can_undo} on.click={workshop.undo_edit()}>
+      <Icon name={icons.undo_2}/>"Undo"
+    </button>
   </div>
 }

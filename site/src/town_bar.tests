@@ -1,0 +1,123 @@
+// These follow a challenge through the page, from its link to "Copy to My town".
+import test_tabs { BrowserTab, css, open_tab }
+import ./challenge { altered, cafe, old_bridge_challenge }
+import ./player {
+  across_the_zip, best_of_112, detail, go_to, headline, map, my_best, no_best, notices,
+  open_builder, open_town, street_names, town_name,
+}
+
+with test_tabs
+
+const across_old_bridge = [(260.0, 300.0), (360.0, 300.0)]
+const across_new_bridge = [(540.0, 215.0), (660.0, 215.0)]
+
+fn link() -> Text { "/?challenge={old_bridge_challenge().code()}" }
+
+fn open_link(address: Str, browser: Str = "tab") -> BrowserTab {
+  tab = open_tab(address, browser: browser)
+  tab.set_frame_rate(2)
+  tab
+}
+
+fn copied_link(tab: BrowserTab) -> Text {
+  tab.click("Challenge a friend")
+  "/?{(tab.copied() else panic("nothing was copied")).cut('?').1 else ""}"
+}
+
+fn tabs_after_the_league(tab: BrowserTab) -> List<Text> { tab.texts(css("[role=tab]"))[6..] }
+
+test "a friend gets the town by its name, beats the challenge, and keeps nothing" {
+  set_time_limit(120s)
+  tab = open_builder()
+  player.start_again(tab, "Copy of Twin Bridges")
+  player.name_town(tab, cafe)
+  tab.click("Play")
+  player.draw(tab, across_old_bridge)
+  expect not tab.is_visible("Challenge a friend")
+  tab.click("Skip to the score")
+  expect headline(tab) == "It helped! The town saves 80 minutes a night."
+  expect copied_link(tab) == link()
+
+  friend = open_link(link(), browser: "phone")
+  expect town_name(friend) == "Café & <b>Co" and friend.count(css(".cone-line")) == 0
+  expect friend.texts(css("[role=tab][aria-selected=true]")) == ["Challenge"]
+  expect friend.texts(css(".before .total")) == ["853 min in all"]
+  expect friend.texts(css(".medals li"))
+    == ["Bronze Save 1 min", "Silver Save 40 min", "Gold Save 80 min"]
+  friend.click("Hint")
+  expect detail(friend) == "Gold takes 1 street: Old Bridge."
+
+  player.play_out(friend, across_new_bridge)
+  expect headline(friend)
+    == "It helped! The town saves 138 minutes a night. You beat the challenge by 58 minutes."
+  expect friend.texts(css(".earned")) == ["Gold! Save 80 min"]
+  expect friend.texts(css(".standing")) == ["0 of 6 golds"] and not friend.is_visible("Next town")
+
+  friend.reload()
+  expect town_name(friend) == cafe and friend.count(css(".cone-line")) == 0
+  expect friend.address() == link() and not friend.is_visible("My best line")
+  go_to(friend, "Hubbub")
+  expect friend.address() == "/" and tabs_after_the_league(friend) == ["My town"]
+  go_to(friend, "My town")
+  expect town_name(friend) == "Little Braess" and street_names(friend).size == 5
+  expect friend.stored_keys(:local).is_empty()
+}
+
+test "matching a challenge doesn't beat it, and a better line can be sent back" {
+  set_time_limit(120s)
+  tab = open_link(link())
+  player.play_out(tab, across_old_bridge)
+  expect headline(tab) == "It helped! The town saves 80 minutes a night."
+  expect tab.count(css(".earned.gold")) == 1 and not tab.is_visible("Share this line")
+
+  player.play_out(tab, across_new_bridge)
+  reply = open_link(copied_link(tab), browser: "phone")
+  player.play_out(reply, across_old_bridge)
+  expect reply.texts(css(".earned")) == ["Silver! Save 69 min"] and town_name(reply) == cafe
+}
+
+test "a line that's left in a challenge wins nothing, and the rest of the address stays" {
+  tab = open_link("{link()}&from=ada#top")
+  player.draw(tab, across_new_bridge)
+  tab.click("Clear")
+  expect tab.address() == "{link()}&from=ada#top"
+  player.draw(tab, across_new_bridge)
+  go_to(tab, each("My town", "Twin Bridges"))
+  expect tab.address() == "/?from=ada#top"
+  expect notices(tab).is_empty() and tab.stored_keys(:local).is_empty()
+}
+
+test "Copy to My town is an edit, and undoing it brings back the town and its best" {
+  tab = open_town("My town")
+  player.play_out(tab, across_the_zip)
+  tab.visit(link())
+  tab.click("Copy to My town")
+  expect town_name(tab) == cafe and street_names(tab).size == 8 and my_best(tab) == no_best
+  expect tab.address() == "/" and tabs_after_the_league(tab) == ["My town"]
+  tab.click("Undo")
+  expect town_name(tab) == "Little Braess" and my_best(tab) == best_of_112
+}
+
+test "another tab's building leaves a challenge as it is" {
+  (tab, builder) = (open_link(link()), open_builder())
+  player.draw(tab, across_old_bridge)
+  player.start_again(builder, "Empty map")
+  tab.click("Skip to the score")
+  expect headline(tab) == "It helped! The town saves 80 minutes a night."
+}
+
+test "a link that's been altered opens Little Braess, and leaves the address" {
+  for code in [
+    altered(it => it.town.streets[2].minutes = 0),
+    altered(it => it.town.streets[2].to = 6),
+    altered(it => it.town.crews[0].size = 29),
+    altered(it => it.line = "20.20-40.20"),
+    "",
+    "%FF",
+  ] {
+    tab = open_link("/?challenge={code}")
+    expect notices(tab) == ["That link's town couldn't be read."] and tab.address() == "/"
+    expect tab.name_of(map()) == "Map of Little Braess"
+      and tabs_after_the_league(tab) == ["My town"]
+  }
+}
