@@ -43,7 +43,11 @@ view Page() {
         if game.fixture is none { <town_bar.TownBar/> }
         <div class="pitch"><board.Board/><commentary.Commentary/></div>
         <div class="stand">
-          if game.is_building { <builder.Builder/> } else { <scoreboard.Scoreboard/><roster.Roster/><guide.Key/> }
+          if game.is_building {
+            <builder.Builder/>
+          } else {
+            <scoreboard.Scoreboard/><roster.Roster/><guide.Key/>
+          }
         </div>
         if game.final_score is not none { <report.Report/> }
       </tabs.Panel>

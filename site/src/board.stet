@@ -14,11 +14,19 @@ const narrow_screen = "(max-width: 600px) and (orientation: portrait)"
 const phone_screen = "{narrow_screen}, (max-height: 480px) and (orientation: landscape)"
 
 const playing_keys = "The arrow keys move a cursor. Enter starts a line of cones, and finishes it."
-const building_keys = "The arrow keys move a cursor. Enter uses the tool, and Space picks up a junction."
+
+const building_keys =
+  "The arrow keys move a cursor. Enter uses the tool, and Space picks up a junction."
 
 // On a phone the map lies on its side, which makes it half as large again.
 pub var is_turned = Window.matches_media(narrow_screen)
-pub live view_box = if @is_turned { "0 0 {map_height} {map_width}" } else { "0 0 {map_width} {map_height}" }
+
+pub live view_box = if @is_turned {
+  "0 0 {map_height} {map_width}"
+} else {
+  "0 0 {map_width} {map_height}"
+}
+
 pub live turning: Text? = if @is_turned { "translate({map_height} 0) rotate(90)" } else { none }
 
 // Whichever way a phone is held, its map is small enough to need larger street names.

@@ -34,19 +34,35 @@ pub view Builder() {
 }
 
 view Crews() {
-  <Parts title="Crews" noun="crew" count={@sketch.crews.size} most={max_crews} junctions_needed={2} on.add={forms.add_crew()}>
+  <Parts
+    title="Crews"
+    noun="crew"
+    count={@sketch.crews.size}
+    most={max_crews}
+    junctions_needed={2}
+    on.add={forms.add_crew()}
+  >
     for index, crew in @sketch.crews key index {
       <button class="plain chip crew crew-{index}" on.click={forms.edit_crew(index)}>
         <TradeIcon trade={crew.trade}/>
         <span class="title">{crew.trade.crew}</span>
-        <small>" {crew.size.with_noun("driver", "drivers")}, from {crew.work + 1} to {crew.home + 1}"</small>
+        <small>
+          " {crew.size.with_noun("driver", "drivers")}, from {crew.work + 1} to {crew.home + 1}"
+        </small>
       </button>
     }
   </Parts>
 }
 
 view Streets() {
-  <Parts title="Streets" noun="street" count={@sketch.streets.size} most={max_streets} junctions_needed={2} on.add={forms.add_street(0, 1)}>
+  <Parts
+    title="Streets"
+    noun="street"
+    count={@sketch.streets.size}
+    most={max_streets}
+    junctions_needed={2}
+    on.add={forms.add_street(0, 1)}
+  >
     for index, street in @sketch.streets key index {
       <button
         class="plain chip street {street.kind.name}"
@@ -61,23 +77,43 @@ view Streets() {
 }
 
 view Junctions() {
-  <Parts title="Junctions" noun="junction" count={@sketch.junctions.size} most={max_junctions} on.add={forms.add_junction()}>
+  <Parts
+    title="Junctions"
+    noun="junction"
+    count={@sketch.junctions.size}
+    most={max_junctions}
+    on.add={forms.add_junction()}
+  >
     for index in 0..@sketch.junctions.size {
-      <button class="plain chip spot" aria-label="Junction {index + 1}" on.click={forms.edit_junction(index)}>
+      <button
+        class="plain chip spot"
+        aria-label="Junction {index + 1}"
+        on.click={forms.edit_junction(index)}
+      >
         "{index + 1}"
       </button>
     }
   </Parts>
 }
 
-view Parts(title: Str, noun: Str, count: Size, most: Size, junctions_needed: Size = 0, children: view(), on.add) {
+view Parts(
+  title: Str,
+  noun: Str,
+  count: Size,
+  most: Size,
+  junctions_needed: Size = 0,
+  children: view(),
+  on.add,
+) {
   can_add = @sketch.junctions.size >= junctions_needed
 
   <section class="panel" aria-label={title} tabindex="-1">
     <div class="heading">
       <h2>{title}</h2>
       <small>"{count} of {most}"</small>
-      <button class="small" disabled={not can_add} on.click={on.add()}><Icon name={icons.plus}/>"New {noun}"</button>
+      <button class="small" disabled={not can_add} on.click={on.add()}>
+        <Icon name={icons.plus}/>"New {noun}"
+      </button>
     </div>
     if count > 0 {
       <div class="chips">children()</div>

@@ -35,8 +35,7 @@ fn story() -> Text {
   match game.venue {
     :league(_) => game.plan.story
     :my_town => "There are no medals here, and only your own best to beat."
-    :challenge(dare) =>
-      "A friend's line saves {dare.gold_minutes.with_noun("minute", "minutes")} here. Can you beat it?"
+    :challenge(dare) => "A friend's line saves {dare.gold_minutes.with_noun("minute", "minutes")} here. Can you beat it?"
   }
 }
 
@@ -76,7 +75,11 @@ fn while_drawing(line: ConeLine) -> Remark {
 fn triumph(minutes_saved: Int) -> Text {
   :challenge(dare) = game.venue else return ""
   lead = minutes_saved - dare.gold_minutes
-  if lead > 0 { " You beat the challenge by {lead.with_noun("minute", "minutes")}." } else { "" }
+  if lead > 0 {
+    " You beat the challenge by {lead.with_noun("minute", "minutes")}."
+  } else {
+    ""
+  }
 }
 
 fn while_playing(go: Attempt) -> Remark {
@@ -98,7 +101,11 @@ fn while_playing(go: Attempt) -> Remark {
 }
 
 pub view Commentary() {
-  <div class="commentary" class.foul={not game.stranded.is_empty() or game.is_unfinished} tabindex="-1">
+  <div
+    class="commentary"
+    class.foul={not game.stranded.is_empty() or game.is_unfinished}
+    tabindex="-1"
+  >
     <div class="words">
       <p class="headline" role="status">{@remark.headline}</p>
       <p class="detail">{@remark.detail}</p>
@@ -117,7 +124,9 @@ view Choices() {
   } else if game.best_line is some(best) {
     <button on.click={game.try_line(best)}>"My best line"</button>
   }
-  if game.medal is some(:gold) and game.fixture is some(here) and here.next_to_win(season.golds) is some(next) {
+  if game.medal is some(:gold)
+      and game.fixture is some(here)
+      and here.next_to_win(season.golds) is some(next) {
     <button class="primary" on.click={game.visit(:league(next))}>"Next town"</button>
   }
   if game.is_switching {

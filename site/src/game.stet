@@ -64,7 +64,10 @@ pub live drivers = @peopled.drivers()
 pub live usual = @peopled.usual_traffic()
 
 pub live gold: Gold? = match @venue {
-  :league(_) => Gold { minutes: @plan.gold_minutes, streets: @plan.crossed_by(ConeLine.through(@plan.gold_line)) }
+  :league(_) => Gold {
+    minutes: @plan.gold_minutes,
+    streets: @plan.crossed_by(ConeLine.through(@plan.gold_line)),
+  }
   :my_town => none
   :challenge(dare) => Gold { minutes: dare.gold_minutes, streets: @plan.crossed_by(dare.line) }
 }
@@ -93,7 +96,12 @@ pub live coned_off: List<Size> = if @play is :refused(_) { [] } else { @crossed 
 
 pub live final_score = if @play is :playing(go) { go.score } else { none }
 pub live minutes_saved = @final_score?.minutes_saved() else 0
-pub live medal: Medal? = if @gold is some(goal) { Medal.earned(@minutes_saved, goal.minutes) } else { none }
+
+pub live medal: Medal? = if @gold is some(goal) {
+  Medal.earned(@minutes_saved, goal.minutes)
+} else {
+  none
+}
 
 // What the line on the map would ask of a friend. The league's lines are shared instead.
 pub live challenge_on_offer: Challenge? = match (@venue, @play) {
@@ -160,9 +168,7 @@ pub fn clear() {
 }
 
 // This is for a line whose town has changed under it, which leaves nowhere to enter it.
-pub fn drop_line() {
-  (@play, @followed) = (:waiting, none)
-}
+pub fn drop_line() { (@play, @followed) = (:waiting, none) }
 
 pub fn start_line(start: Point) {
   clear()

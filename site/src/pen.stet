@@ -1,5 +1,5 @@
-// Turns a drag on the map, or the arrow keys, into a line of cones. While My town is being built, the
-// pointer works the tools instead.
+// Turns a drag on the map, or the arrow keys, into a line of cones. While My town is being built,
+// the pointer works the tools instead.
 import page
 import ./game
 import ./geometry { Point }

@@ -23,11 +23,15 @@ pub fn along(path: [Point], distance: F64) -> Pose {
   Pose { x: F64(start.x) + left * heading.cos(), y: F64(start.y) + left * heading.sin(), heading }
 }
 
-// Points all along a road, for other things to keep away from. A built road's path is just its ends.
+// Points all along a road, for other things to keep away from. A built road's path is just its
+// ends.
 pub fn dots(path: [Point]) -> List<Point> {
   [start, end] = path else return path
   steps = (length(path) / 20.0).to_int_clamped(1, map_width)
-  List.filled_by(steps + 1, step => along(path, start.distance_to(end) * F64(step) / F64(steps)).point())
+  List.filled_by(
+    steps + 1,
+    step => along(path, start.distance_to(end) * F64(step) / F64(steps)).point(),
+  )
 }
 
 // The middle of a straight road, or of one of `geometry.curve`'s arcs, where it's parallel to the

@@ -51,7 +51,11 @@ pub view Signs(is_turned: Bool, has_large_names: Bool) {
           if is_closed { "Shut" } else { "{game.shown.street_minutes(street)} min" }
         </text>
         <text class="cars" y="8">
-          if game.is_unfinished { "if empty" } else { {game.shown.counts[street].with_noun("car", "cars")} }
+          if game.is_unfinished {
+            "if empty"
+          } else {
+            {game.shown.counts[street].with_noun("car", "cars")}
+          }
         </text>
       </Upright>
     </g>

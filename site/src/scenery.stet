@@ -4,7 +4,11 @@ import ./landscape
 import ./pose
 
 pub view Scenery() {
-  live land = if game.fixture is some(fixture) { landscape.of_league(fixture) } else { landscape.of_built(game.plan) }
+  live land = if game.fixture is some(fixture) {
+    landscape.of_league(fixture)
+  } else {
+    landscape.of_built(game.plan)
+  }
 
   if @land.water is some(water) {
     <path class="shore" d={pose.outline(water.arc)} stroke-width={water.width + 10.0}/>

@@ -9,8 +9,10 @@ import ./town { Trade }
 pub fn junction(town: Blueprint) -> Point {
   middle = Point(450, 300)
   grid = List.filled_by(17 * 11, i => Point(50 + i % 17 * 50, 50 + i / 17 * 50))
-  grid.sorted_by(spot => spot.distance_to(middle))
-    .first_where(spot => Edit.add_junction(spot).breach_in(town) is none) else middle
+  grid
+      .sorted_by(spot => spot.distance_to(middle))
+      .first_where(spot => Edit.add_junction(spot).breach_in(town) is none)
+    else middle
 }
 
 pub fn street(sketch: Sketch, from: Size, to: Size) -> SketchedStreet {
@@ -23,8 +25,14 @@ pub fn street(sketch: Sketch, from: Size, to: Size) -> SketchedStreet {
 pub fn crew(sketch: Sketch) -> SketchedCrew {
   trade = Trade.all.first_where(trade => not sketch.crews.any(crew => crew.trade == trade))
     else panic("there are more trades than crews")
-  free = List.filled_by(sketch.junctions.size, junction => Size(junction))
+  free = List
+    .filled_by(sketch.junctions.size, junction => Size(junction))
     .filter(junction => not sketch.crews.any(crew => crew.uses(junction)))
   drivers_left = max_drivers - sketch.crews.sum(crew => crew.size)
-  SketchedCrew { trade, size: drivers_left.clamp(1, 8), work: free.first() else 0, home: free.last() else 0 }
+  SketchedCrew {
+    trade,
+    size: drivers_left.clamp(1, 8),
+    work: free.first() else 0,
+    home: free.last() else 0,
+  }
 }

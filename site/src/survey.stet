@@ -12,7 +12,10 @@ pub view Survey() {
       some(:add_junction(at)) => <Peg at={at}/>
       some(:move_junction(junction, at)) => {
         for street in @sketch.streets if street.ends_at(junction) key street.name {
-          <Tape from={@sketch.junctions[if street.from == junction { street.to } else { street.from }]} to={at}/>
+          <Tape
+            from={@sketch.junctions[if street.from == junction { street.to } else { street.from }]}
+            to={at}
+          />
         }
         <Peg at={at}/>
       }

@@ -1,6 +1,8 @@
 // Puts the game's facts into words.
 import ./blueprint { Blueprint }
-import ./limits { Breach, clearance, junction_gap, longest_name, max_crews, max_drivers, max_minutes, max_streets }
+import ./limits {
+  Breach, clearance, junction_gap, longest_name, max_crews, max_drivers, max_minutes, max_streets,
+}
 import ./streets { Kind, max_junctions }
 import ./town { Driver, Town }
 import ./traffic { Switch }
@@ -50,8 +52,8 @@ pub fn new_best(town: Str, minutes_saved: Int) -> Text {
 }
 
 pub table kind(street: Kind) -> Str {
-  :avenue => "Avenue"
-  :lane => "Lane"
+  :avenue   => "Avenue"
+  :lane     => "Lane"
   :shortcut => "Shortcut"
 }
 
@@ -61,7 +63,8 @@ pub fn refusal(breach: Breach) -> Text {
     :too_many_junctions => "A town can have up to {max_junctions} junctions."
     :near_edge => "A junction has to be at least {clearance} from the map's edge."
     :near_junction => "Junctions have to be at least {junction_gap} apart."
-    :near_street(name) => "{name} would pass less than {clearance} from a junction that it doesn't end at."
+    :near_street(name) =>
+      "{name} would pass less than {clearance} from a junction that it doesn't end at."
     :too_many_streets => "A town can have up to {max_streets} streets."
     :minutes => "A street takes 1 to {max_minutes} whole minutes."
     :same_ends => "A street joins two different junctions."
@@ -69,7 +72,8 @@ pub fn refusal(breach: Breach) -> Text {
     :crossing(name, other) => "{name} would cross {other}."
     :name_taken(name) => "There's already a street called {name}."
     :too_many_crews => "A town can have up to {max_crews} crews."
-    :drivers => "Each crew needs at least one driver, and a town can have up to {max_drivers} in all."
+    :drivers =>
+      "Each crew needs at least one driver, and a town can have up to {max_drivers} in all."
     :trade_taken(trade) => "There's already a crew of {trade.crew.lower_ascii()}."
     :shared_junction => "A junction can hold only one workplace or home."
     :junction_in_use => "A junction can't be removed while it holds a workplace or a home."
