@@ -66,6 +66,11 @@ fn nudge(right: Int, down: Int) {
 }
 
 pub view Board() {
+  // The map hears its own keys, so this click is only the end of a tap.
+  <div role="presentation" on.click={pen.click()}><Layers/></div>
+}
+
+view Layers() {
   <svg
     id="map"
     class="map town-{game.fixture?.name else "built"}"
@@ -80,7 +85,6 @@ pub view Board() {
     on.pointerdown={if event.button == 0 { pen.press(event.id, point_under(event)) }}
     on.pointermove={pen.move(event.id, point_under(event))}
     on.pointerup={pen.release(event.id)}
-    on.click={pen.click()}
     on.pointerleave={pen.hover(none)}
     on.pointercancel={pen.interrupt(event.id)}
   >
