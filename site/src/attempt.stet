@@ -1,6 +1,7 @@
 // One go at a town, from the moment that the cones are down until the score is in.
 import ./cone_line { ConeLine }
 import ./score { Score, Trip }
+import ./streets
 import ./town { Town }
 import ./traffic { Switch, Traffic }
 
@@ -109,6 +110,16 @@ pub proof fn same_closures_score_alike(first: Attempt, second: Attempt) {
 
   traffic.stays_settled(first.start, first.switches.size, second.switches.size)
   traffic.stays_settled(first.start, second.switches.size, first.switches.size)
+}
+
+// No attempt gets under way if its closures would strand someone.
+pub proof fn strands_nobody(go: Attempt) {
+  claim go.before.stranded_by(go.now.closed).is_empty()
+
+  if go.before.stranded_by(go.now.closed).first() is some(driver) {
+    prove go.before.stranded_by(go.now.closed).has(driver)
+    prove any route: streets.Route { go.before.is_way_home(driver, route, go.now.closed) }
+  }
 }
 
 fn compare(before: Traffic, after: Traffic) -> Score {

@@ -124,9 +124,33 @@ pub fn Blueprint.is_finished(self) -> Bool {
 pub fn Blueprint.saving(self, line: ConeLine) -> Int? {
   claim if result is some(minutes) { minutes > 0 and @is_finished() }
 
+  // It's the score of any attempt that closes the same streets, however that's played.
+  claim every other: Attempt {
+    if @is_finished()
+        and other.before == @town().usual_traffic()
+        and other.now.closed == @town().crossed_by(line)
+        and other.score is some(score) {
+      (result else 0) == max(score.minutes_saved(), 0)
+    }
+  }
+
   if not @is_finished() { return none }
+  prove every other: Attempt { other.before.stranded_by(other.now.closed).is_empty() } by {
+    attempt.strands_nobody(other)
+  }
+
   var go = Attempt(@town(), line) catch Stranded(_) { return none }
   go.finish()
   final = go.score else panic("a finished attempt has a score")
+  prove every other: Attempt {
+    if other.before == go.before and other.now.closed == go.now.closed and other.score is not none {
+      other.score == go.score
+    }
+  } by {
+    if other.before == go.before and other.now.closed == go.now.closed and other.score is not none {
+      attempt.same_closures_score_alike(other, go)
+    }
+  }
+
   if final.minutes_saved() > 0 { final.minutes_saved() } else { none }
 }

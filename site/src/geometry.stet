@@ -52,10 +52,23 @@ fn Segment.separates_ends_of(self, other: Segment) -> Bool {
   @side_of(other.start) * @side_of(other.end) < 0
 }
 
+// A place that's `part / whole` of the way along a segment.
+spec data Share { part: Int, whole: Int }
+
+spec fn Segment.is_near_at(self, at: Share, reach: Int, point: Point) -> Bool {
+  across = blend(@start.x, @end.x, at.part, at.whole) - point.x * at.whole
+  down = blend(@start.y, @end.y, at.part, at.whole) - point.y * at.whole
+  at.whole > 0
+    and 0 <= at.part <= at.whole
+    and across * across + down * down < reach * reach * at.whole * at.whole
+}
+
 // Whether any part of the segment is less than `reach` from the point.
 pub fn Segment.passes_within(self, reach: u8, point: Point) -> Bool {
+  claim result == any at: Share { @is_near_at(at, reach, point) }
   claim never panics
 
+  proof nearest_place_decides(self, reach, point)
   (across, down) = (@end.x - @start.x, @end.y - @start.y)
   (point_across, point_down) = (point.x - @start.x, point.y - @start.y)
   length_squared = across * across + down * down

@@ -131,7 +131,12 @@ pub fn Sketch.check(self) {
   check_name(@name)
   check_junctions(@junctions)
   if @streets.size > max_streets { fail Breach.too_many_streets }
-  for street in @streets { @check_street(street) }
+  for later, street in @streets {
+    invariant every earlier in 0..later { street_keeps_limits(@streets[earlier], @junctions) }
+
+    @check_street(street)
+  }
+
   for later, street in @streets {
     for earlier in 0..later { @check_pair(@streets[earlier], street) }
   }
@@ -173,6 +178,10 @@ fn Sketch.check_street(self, street: SketchedStreet) {
 }
 
 fn Sketch.check_pair(self, earlier: SketchedStreet, later: SketchedStreet) {
+  proved require street_keeps_limits(earlier, @junctions) and street_keeps_limits(later, @junctions)
+  claim succeeds == streets_keep_apart(earlier, later, @junctions)
+  claim never panics
+
   match (later.ends_at(earlier.from), later.ends_at(earlier.to)) {
     (true, true) => fail Breach.already_joined(earlier.name)
     (false, false) if @center_line(earlier).meets(@center_line(later)) =>

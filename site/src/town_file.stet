@@ -24,6 +24,8 @@ pub fn TownFile.read(text: Str) -> TownFile? {
 
 // A line that can't be read costs the player their best, but not their town.
 pub fn TownFile.opened(self) -> MyTown {
+  claim result.town.sketch == @town
+
   town = Blueprint(@town) catch _ { panic("a file is checked as it's read") }
   MyTown { town, best_line: ConeLine.from_code(@line) }
 }

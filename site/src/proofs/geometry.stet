@@ -168,3 +168,96 @@ proof fn has_what_it_spans(segment: Segment, point: Point) {
   require is_between(point.x, segment.start.x, segment.end.x)
   claim segment.has(point)
 }
+
+// Why `Segment.passes_within` only has to look at the place that's nearest the point.
+
+spec fn Segment.length_squared(self) -> Int {
+  (@end.x - @start.x) * (@end.x - @start.x) + (@end.y - @start.y) * (@end.y - @start.y)
+}
+
+// How far along the segment's line the point is, times the segment's length.
+spec fn Segment.progress_of(self, point: Point) -> Int {
+  (@end.x - @start.x) * (point.x - @start.x) + (@end.y - @start.y) * (point.y - @start.y)
+}
+
+spec fn Segment.nearest_is_near(self, reach: Int, point: Point) -> Bool {
+  if @progress_of(point) <= 0 {
+    Segment { start: @start, end: point }.length_squared() < reach * reach
+  } else if @progress_of(point) >= @length_squared() {
+    Segment { start: @end, end: point }.length_squared() < reach * reach
+  } else {
+    @area_with(point) * @area_with(point) < reach * reach * @length_squared()
+  }
+}
+
+proof fn nearest_place_decides(a: Segment, reach: Int, point: Point) {
+  claim a.nearest_is_near(reach, point) == any at: Share { a.is_near_at(at, reach, point) }
+
+  (along, length) = (a.progress_of(point), a.length_squared())
+  nearest = if along <= 0 {
+    Share { part: 0, whole: 1 }
+  } else if along >= length {
+    Share { part: 1, whole: 1 }
+  } else {
+    Share { part: along, whole: length }
+  }
+
+  near_in_terms_of_lengths(a, nearest, reach, point)
+  prove every at: Share {
+    if a.is_near_at(at, reach, point) { a.nearest_is_near(reach, point) }
+  } by {
+    no_place_is_nearer(a, at, reach, point)
+  }
+}
+
+proof fn near_in_terms_of_lengths(a: Segment, at: Share, reach: Int, point: Point) {
+  spec from_start = Segment { start: a.start, end: point }.length_squared()
+  spec from_end = Segment { start: a.end, end: point }.length_squared()
+  spec along = a.progress_of(point)
+  claim from_end == from_start - 2 * along + a.length_squared()
+  claim a.area_with(point) * a.area_with(point) == from_start * a.length_squared() - along * along
+  claim a.is_near_at(at, reach, point)
+    == (at.whole > 0
+      and 0 <= at.part <= at.whole
+      and (from_start - reach * reach) * at.whole * at.whole
+          - 2 * along * at.part * at.whole
+          + a.length_squared() * at.part * at.part
+        < 0)
+}
+
+proof fn no_place_is_nearer(a: Segment, at: Share, reach: Int, point: Point) {
+  claim if a.is_near_at(at, reach, point) { a.nearest_is_near(reach, point) }
+
+  near_in_terms_of_lengths(a, at, reach, point)
+  from_start = Segment { start: a.start, end: point }.length_squared()
+  if a.is_near_at(at, reach, point) {
+    lowest_point_of_a_parabola(
+      from_start - reach * reach,
+      a.progress_of(point),
+      a.length_squared(),
+      at.part,
+      at.whole,
+    )
+  }
+}
+
+proof fn lowest_point_of_a_parabola(height: Int, slope: Int, curve: Int, part: Int, whole: Int) {
+  require curve >= 0 and whole > 0 and 0 <= part <= whole
+  require height * whole * whole - 2 * slope * part * whole + curve * part * part < 0
+  claim if slope <= 0 { height < 0 }
+  claim if slope >= curve { height - 2 * slope + curve < 0 }
+  claim if curve > 0 { height * curve < slope * slope }
+
+  // This completes the square.
+  value = height * whole * whole - 2 * slope * part * whole + curve * part * part
+  gap = curve * part - slope * whole
+  prove (height * curve - slope * slope) * (whole * whole) == curve * value - gap * gap
+  if curve > 0 {
+    signs_agree(height * curve - slope * slope, whole, curve, value, gap)
+  }
+}
+
+proof fn signs_agree(factor: Int, whole: Int, curve: Int, value: Int, gap: Int) {
+  require curve > 0 and value < 0 and factor * (whole * whole) == curve * value - gap * gap
+  claim factor < 0
+}
