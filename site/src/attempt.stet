@@ -118,7 +118,6 @@ pub proof fn strands_nobody(go: Attempt) {
 
   if go.before.stranded_by(go.now.closed).first() is some(driver) {
     prove go.before.stranded_by(go.now.closed).has(driver)
-    prove any route: streets.Route { go.before.is_way_home(driver, route, go.now.closed) }
   }
 }
 

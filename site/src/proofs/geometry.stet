@@ -228,7 +228,6 @@ proof fn near_in_terms_of_lengths(a: Segment, at: Share, reach: Int, point: Poin
 proof fn no_place_is_nearer(a: Segment, at: Share, reach: Int, point: Point) {
   claim if a.is_near_at(at, reach, point) { a.nearest_is_near(reach, point) }
 
-  near_in_terms_of_lengths(a, at, reach, point)
   from_start = Segment { start: a.start, end: point }.length_squared()
   if a.is_near_at(at, reach, point) {
     lowest_point_of_a_parabola(
@@ -251,7 +250,6 @@ proof fn lowest_point_of_a_parabola(height: Int, slope: Int, curve: Int, part: I
   // This completes the square.
   value = height * whole * whole - 2 * slope * part * whole + curve * part * part
   gap = curve * part - slope * whole
-  prove (height * curve - slope * slope) * (whole * whole) == curve * value - gap * gap
   if curve > 0 {
     signs_agree(height * curve - slope * slope, whole, curve, value, gap)
   }
