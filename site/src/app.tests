@@ -1,4 +1,6 @@
 import test_tabs { css, open_tab, wait }
+import ./challenge { largest_challenge, old_bridge_challenge }
+import ./player
 
 with test_tabs
 
@@ -38,4 +40,32 @@ test "random steps don't break the page" {
   tab = open_tab("/?town=hubbub&line=160.420-175.410-190.400-170.410-155.425-140.440")
   tab.set_frame_rate(2)
   tab.run_random_steps(60)
+}
+
+test "random steps in the builder or a challenge don't break the page" {
+  set_time_limit(240s)
+  tab = open_tab("/?challenge={old_bridge_challenge().code()}")
+  tab.set_frame_rate(2)
+  if each(false, true) { tab.click("Copy to My town") }
+  tab.run_random_steps(40)
+}
+
+test "the largest town can be sent in a link, played, copied, edited and saved" {
+  set_time_limit(240s)
+  tab = open_tab("/?challenge={largest_challenge().code()}")
+  tab.set_frame_rate(2)
+  expect tab.count(css(".road")) == 24 and tab.count(css(".car")) == 32
+  tab.click("Hint")
+  tab.click("Copy to My town")
+  for part in ["New junction", "New street", "New crew"] {
+    tab.click(part)
+    tab.click("Add")
+    expect tab.has_text(css("dialog [role=alert]"), "A town can have up to")
+    tab.click("Cancel")
+  }
+
+  tab.reload()
+  player.go_to(tab, "My town")
+  player.play_out(tab, largest_challenge().line.cones.map(cone => (F64(cone.x), F64(cone.y))))
+  expect player.my_best(tab) == player.best_of_112
 }

@@ -137,3 +137,24 @@ test "a map that already fits keeps its size" {
     expect (width, height, tab.bounding_box(map()).width) == (width, height, expected)
   }
 }
+
+test "outside the league too, the map fits a phone and keeps still for a drag" {
+  set_time_limit(240s)
+  (width, height) = each((360, 740), (667, 375))
+  tab = open_town("My town")
+  tab.resize(width, height)
+  for mode in ["Play", "Build"] {
+    tab.click(mode)
+    tab.scroll_by(map(), 0.0, 200.0)
+    point_in_town(tab, (450.0, 110.0))
+    box = tab.bounding_box(map())
+    expect box.height <= F64(height) and not tab.overflows_horizontally(css("html"))
+    tab.pointer_down()
+    for spot in long_stroke {
+      point_in_town(tab, spot)
+      expect tab.bounding_box(map()) == box
+    }
+
+    tab.pointer_up()
+  }
+}

@@ -1,6 +1,8 @@
 import ./blueprint { copy_of, line }
 import ./edits { Edit }
 import ./geometry { Point }
+import ./limits { largest_town }
+import ./streets { Kind }
 
 pub const cafe = "Café & <b>Co"
 
@@ -9,7 +11,27 @@ pub fn old_bridge_challenge() -> Challenge {
   Challenge.of(town, line(Point(260, 300), Point(360, 300))) else panic("closing Old Bridge helps")
 }
 
-// The code of that challenge, after someone has tampered with it.
+// The largest town, with Little Braess's trap for the bakers in its corner. The line saves 112.
+pub fn largest_challenge() -> Challenge {
+  var sketch = largest_town()
+  sketch.crews[0].home = 6
+  for edit street in sketch.streets {
+    (street.kind, street.minutes) = match (street.from, street.to) {
+      (0, 1) | (5, 6) => (Kind.lane, 1)
+      (1, 5) => (Kind.shortcut, 1)
+      (0, 4) | (1, 2) => (Kind.avenue, 10)
+      (4, 5) | (2, 6) => (Kind.avenue, 9)
+      else => (Kind.avenue, 60)
+    }
+  }
+
+  // The others keep out of the bakers' way.
+  (sketch.crews[1].home, sketch.crews[2].work) = (15, 12)
+  Challenge.of(Blueprint(sketch), line(Point(300, 130), Point(330, 130)))
+    else panic("closing the shortcut helps")
+}
+
+// The code of Old Bridge's challenge, after someone has tampered with it.
 pub fn altered(change: fn(edit TownFile)) -> Text {
   dare = old_bridge_challenge()
   var file = TownFile { town: dare.town.sketch, line: dare.line.code() }
@@ -54,4 +76,16 @@ test "a code that's cut short or isn't a town is refused" {
   for text in ["null", "\{}", `{"town":` + "[".repeat(100_000), `{"more":` + "[".repeat(100_000)] {
     expect Challenge.from_code(codec.base64_url(text)) is none
   }
+}
+
+// Many servers refuse an address of over 8 KB.
+test "the longest code fits in an address" {
+  var sketch = largest_town()
+  sketch.name = "🚧".repeat(20)
+  for i in 0..24 {
+    sketch.streets[i].name = "🚧".repeat(19) + "{Char(u8(65 + i))}"
+  }
+
+  longest = TownFile { town: sketch, line: line(Point(100, 100), Point(900, 600)).code() }
+  expect codec.base64_url(json.encode(longest)).size < 6000
 }

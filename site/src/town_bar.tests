@@ -1,4 +1,5 @@
 // These follow a challenge through the page, from its link to "Copy to My town".
+import codec
 import test_tabs { BrowserTab, css, open_tab }
 import ./challenge { altered, cafe, old_bridge_challenge }
 import ./player {
@@ -114,6 +115,7 @@ test "a link that's been altered opens Little Braess, and leaves the address" {
     altered(it => it.line = "20.20-40.20"),
     "",
     "%FF",
+    codec.base64_url(`{"more":` + "[".repeat(5000)),
   ] {
     tab = open_link("/?challenge={code}")
     expect notices(tab) == ["That link's town couldn't be read."] and tab.address() == "/"
