@@ -21,7 +21,7 @@ small { color: var(--same); font-size: 0.78rem; white-space: nowrap; }
 }
 .chip:hover { outline: 2px solid #fff; outline-offset: 0; }
 .chip small { margin-left: auto; font-weight: 400; }
-.title { overflow: hidden; text-overflow: ellipsis; white-space: nowrap; }
+.title { padding-block: 3px; line-height: 1.15; overflow-wrap: anywhere; text-align: start; }
 
 .crew { grid-column: span 8; color: var(--crew); }
 .spot { justify-content: center; padding: 0; }
