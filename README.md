@@ -1,7 +1,7 @@
 # The Cone League
 
 Draw one line of traffic cones across town, and get selfish drivers home sooner. It's a puzzle
-about Braess's paradox, in six towns.
+about Braess's paradox, in six towns and one that you build yourself.
 
 Drag on the map to lay up to 40 cones. Each street that the line crosses is closed, and the drivers
 switch routes one at a time until none can do better alone. The scoreboard then shows what the town
@@ -10,6 +10,12 @@ Tab to the map, move with the arrows, and press Enter to start and finish. Escap
 
 Any saving wins bronze, half of the best possible saving wins silver, and all of it wins gold. The
 browser keeps your best line in each town, and "Share this line" copies a link that replays one.
+
+In My town, press Build and choose a tool above the map. Select opens a street or a junction, or drags
+a junction. Junction adds one where you tap, and Street joins two. The panels beside the map do all of
+that through forms, and have the crews. With a keyboard, the arrows move a cursor on the map, Enter
+taps, and Space picks up a junction and puts it down. Once a line saves time there, "Challenge a
+friend" copies a link that carries the town.
 
     stet run --watch                  # serves the page, and needs Node 22.15 or later
     stet prove --thorough
@@ -40,17 +46,25 @@ These are proved, for any town and any line.
 | Any saving earns a medal, and nothing else does. Silver takes half of gold's saving, and gold takes all of it. | score.stet |
 | Entering a line never lowers a town's best. The best saving is kept with the line that it was entered with, and a tie keeps the earlier one. An entry is called a new best just when it beats the saved one. | trophies.stet |
 | The next town is never the current one, or one whose gold is won. There's one whenever another gold is left. | towns.stet |
+| A built town is accepted just when it keeps all the limits below, whether it comes from an edit, a link or storage. Distances and crossings are exact. Checking a town or making an edit never panics. | limits.stet, geometry.stet, blueprint.stet, edits.stet |
+| A built town is played with its own streets and crews, in their order, and each street is straight. It's finished just when it has a crew, and every crew has a way home. | blueprint.stet |
+| My town's best, and a challenge's gold, are the score of their line in that town. Only a finished town has either, and only for a line that saves time. | blueprint.stet, my_town.stet, challenge.stet |
+| A line becomes My town's best just when it saves more than the last. The best is dropped by starting again, and by any edit that changes more than names. Undoing an edit brings back the town, with a best that's at least as good. | my_town.stet |
 
 This is where the proofs stop.
 
 - Setting up a town panics if someone has no way home even without cones, or if it has more than 32
   drivers. Both are checked as it runs. A street to a missing junction panics too, and so does the
-  car of someone who lives where they work. Tests set up and drive all six towns.
-- The rule for ties needs every street to take at least a minute. That's tested for the six towns.
-- The claims about totals, medals, best lines, the next town and reading a link cover only calls that
-  don't panic. Nothing is proved about panics in the page's own code.
-- The claims take two things from the code that they judge: how far apart two cones are, and what a
-  town's saved best is. Those are only tested, as are the records of switches made while skipping.
+  car of someone who lives where they work. Tests set up and drive all six towns, and
+  generated ones. The limits rule out all but the first for a built town, and the page keeps the
+  drivers of an unfinished one at home. That no edit, link or saved town crashes the page is only tested.
+- The rule for ties needs every street to take at least a minute. That's tested for the six towns,
+  and is one of a built town's limits.
+- The claims about totals, medals, best lines, savings, the next town and reading a link cover only calls
+  that don't panic. Nothing is proved about panics in the page's own code.
+- The claims take three things from the code that they judge: how far apart two cones are, what a
+  league town's saved best is, and whether two built towns differ only in names. Those are only tested,
+  as are the records of switches made while skipping.
 - No proof covers which values the page gives to the rules, or what it does with their answers.
 
 These are only tested.
@@ -65,6 +79,11 @@ These are only tested.
   signs, in the test browser's font.
 - That moving on skips to the old line's score and enters it for its own town, and that the link then
   leaves the address.
+- That each edit makes the change that was asked for, that a refusal gives the right reason, and that
+  renaming a street keeps the best.
+- That a built town reads back from storage and from its link, and that a copy matches its original.
+- That building works by mouse, touch and keyboard, in two tabs at once, and with storage full, and
+  that neither it nor a challenge touches the league's medals. Touch is only Chromium's imitation.
 - That the page plays the line and the town that it shows, and enters each score with its own line.
 - All else that the page does with the rules: its totals, averages, words and drawings, the pointer
   and the keys, saving, and links.
@@ -79,7 +98,7 @@ Each turn is also compared with a model that tries every route, in small generat
   the first driver on the list who can gain. Every line starts again from the town's usual evening,
   so closing the same streets always gets the same score.
 - If two routes are equally quick, trace both back from home. Where they part, the driver takes the
-  one whose street comes first in the town's list in towns.stet.
+  one whose street comes first in the town's list, which for the league is in towns.stet.
 - Replaying a link doesn't add to your medals. Drawing the same line yourself does.
 - Street names are larger on a phone, which is a window that's upright and at most 600 wide, or
   sideways and at most 480 tall.
@@ -149,15 +168,32 @@ stay until you go to another town. "Copy to My town" is an edit that you can und
 read, its town breaks a limit or is unfinished, or its line saves nothing, Little Braess opens with a
 warning, and the link leaves the address. "Next town" is only offered in the league.
 
+The owner didn't say, so these were decided here.
+
+- My town opens ready to play. It opens in Build if it's unfinished, and after "Copy to My town". The
+  signs of an unfinished town give each street's empty minutes.
+- A copy keeps its original's name, and an empty map is "New town". Spaces round a typed name are
+  dropped. Its length is in Unicode code points, and names that differ in case are different.
+- Saving a form unchanged is no edit. Starting again always drops the best, even from the same town.
+  Undoing a renaming keeps a better line that you've drawn since.
+- If another tab edits My town, this one shows that, closes any form, and has nothing left to undo.
+  Unless that was a renaming, a line that's in play here is dropped unscored.
+- A saved town that can't be read, or breaks a limit, gives way to the copy of Little Braess.
+- Signs may overlap each other, or a street's name, in a built town.
+
 ## The code
 
-The rules are in the files in the table, and have no vars or views. The lemmas about crossing are in
-site/src/proofs. towns.stet has the maps. game.stet, pen.stet and season.stet hold the state, and
-app.stet puts the views together. The moving cars only illustrate the traffic, and decide nothing.
+The rules are in the files in the table, and have no vars or views. The lemmas about geometry are in
+site/src/proofs. towns.stet has the maps, and town_file.stet the form in which a built town is saved
+and sent. game.stet, pen.stet and season.stet hold the state of play, workshop.stet, tools.stet and
+forms.stet that of building, and app.stet puts the views together.
+The moving cars only illustrate the traffic, and decide nothing.
 
-The page uses Stet's look, icons, tabs, dialog, tooltips, toasts and data table. It leaves out two
-parts that might seem to fit:
+The page uses Stet's look, icons, tabs, dialog, menu, tooltips, toasts, undo and data table. It leaves
+out these parts that might seem to fit:
 
 - extra/zoomable pans on a drag, which here has to draw. On a phone the map turns on its side instead.
 - widgets/shortcuts is for commands that work all over a page. Apart from Escape, the keys here only
   steer the map's cursor while the map has the focus.
+- extra/data_table isn't used for the builder's streets and crews. Those are buttons that open a form,
+  and their order decides ties, so it mustn't be sorted.
