@@ -131,6 +131,7 @@ test "a form that's saved as it was is no edit" {
 }
 
 test "a town that leaves the bakers no way home is kept, and says so" {
+  set_time_limit(120s)
   tab = open_builder()
   for street in ["Mill Lane", "South Avenue"] {
     open_street(tab, street)

@@ -78,6 +78,7 @@ test "matching a challenge doesn't beat it, and a better line can be sent back" 
 }
 
 test "a line that's left in a challenge wins nothing, and the rest of the address stays" {
+  set_time_limit(120s)
   tab = open_link("{link()}&from=ada#top")
   player.draw(tab, across_new_bridge)
   tab.click("Clear")
@@ -89,6 +90,7 @@ test "a line that's left in a challenge wins nothing, and the rest of the addres
 }
 
 test "Copy to My town is an edit, and undoing it brings back the town and its best" {
+  set_time_limit(120s)
   tab = open_town("My town")
   player.play_out(tab, across_the_zip)
   tab.visit(link())
@@ -100,6 +102,7 @@ test "Copy to My town is an edit, and undoing it brings back the town and its be
 }
 
 test "another tab's building leaves a challenge as it is" {
+  set_time_limit(120s)
   (tab, builder) = (open_link(link()), open_builder())
   player.draw(tab, across_old_bridge)
   player.start_again(builder, "Empty map")

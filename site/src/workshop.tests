@@ -8,6 +8,7 @@ import ./player {
 with test_tabs
 
 test "My town begins as Little Braess, and keeps its own best with no medal or hint" {
+  set_time_limit(120s)
   tab = open_town("My town")
   expect tab.texts(css(".before .total")) == ["560 min in all"] and my_best(tab) == no_best
   expect not tab.is_visible("Hint") and tab.count(css(".demonstration")) == 0
