@@ -7,6 +7,7 @@ Drag on the map to lay up to 40 cones. Each street that the line crosses is clos
 switch routes one at a time until none can do better alone. The scoreboard then shows what the town
 saved, and who paid for it. Pick a driver's tile to see their old and new routes. With a keyboard,
 Tab to the map, move with the arrows, and press Enter to start and finish. Escape cancels a line.
+To carry a finished line on, start inside the ring round its last cone.
 
 Any saving wins bronze, half of the best possible saving wins silver, and all of it wins gold. The
 browser keeps your best line in each town, and "Share this line" copies a link that replays one.
@@ -132,6 +133,34 @@ match it.
 
 **Every street is named** in "You closed", in each switch and in the match report. Only the "Closing…"
 of a drag, and lists of people, are cut short.
+
+## Carrying on a line
+
+These must always hold.
+
+- Carrying on never moves or takes away a cone that was already down.
+- The same cones get the same score, whether they were laid in one go or carried on.
+
+**The last cone of a finished line wears a ring,** in the league, My town or a challenge. A drag that
+begins within 40 of that cone carries the line on from it, and so does Enter with the cursor there.
+Any further away starts a new line, and a tap does nothing. The page says what the whole line would
+close, and it's the whole line that's played, kept, shared or sent as a challenge.
+
+**Escape, or an interrupted drag, takes back just the new cones.** The old line is then on the map
+again, with its result.
+
+**A sign's words can be read where cones pass it,** and the ring stays in sight there.
+
+The owner didn't say, so these were decided here.
+
+- A line from a link still wins nothing if you only lengthen it. It's yours, and can win a medal, once
+  you carry it across another street. The link leaves the address when you finish with new cones, so
+  it's still there after Escape.
+- Carrying on while the drivers are switching counts as moving on, so the old line gets its score
+  first. That's the result that Escape brings back.
+- Any finished line can be carried on, even one that was refused or crosses no street. The 40 cones
+  are for the whole line, so a full one is just played again.
+- Enter lays cones as far as the cursor at once. Space does the same, as it does for a new line.
 
 ## My town, and challenges
 
