@@ -34,9 +34,12 @@ pub fn ConeLine.tip(self) -> Point { @cones[@cones.size - 1] }
 
 pub fn ConeLine.cones_left(self) -> Int { max_cones - @cones.size }
 
-// Lays evenly spaced cones toward the target, until they reach it or run out.
-pub fn ConeLine.extend_to(edit self, target: Point) {
+// Lays evenly spaced cones toward the target, until they reach it or run out. The first `fixed`
+// cones stay where they are.
+pub fn ConeLine.extend_to(edit self, target: Point, fixed: Size = 1) {
+  require 1 <= fixed <= @cones.size
   claim @cones[0] == old @cones[0]
+  claim (old @cones)[..fixed].is_prefix_of(@cones)
   claim (old @cones)[..old @cones.size - 1].is_prefix_of(@cones)
   claim @cones.last() == target or @cones.size == max_cones
   claim terminates
@@ -45,7 +48,7 @@ pub fn ConeLine.extend_to(edit self, target: Point) {
   if @has_run_out() { return }
 
   // The last cone is still in the player's hand, so it moves along with them.
-  if @cones.size > 1 { @cones.truncate(@cones.size - 1) }
+  if @cones.size > fixed { @cones.truncate(@cones.size - 1) }
   while @cones_left() > 0 and @tip() != target { @cones.push(next_cone(@tip(), target)) }
 }
 
