@@ -16,7 +16,7 @@ live remark = match game.play {
     headline: "Drag a line of cones across the streets you want to close.",
     detail: if game.hinted.is_empty() { story() } else { hint() },
   }
-  :drawing(line) => while_drawing(line)
+  :drawing(stroke, _) => while_drawing(stroke.line)
   :missed(_) => Remark {
     headline: "That line crosses no street.",
     detail: "Start on one side of a street, and let go on the other.",
@@ -110,7 +110,7 @@ pub view Commentary() {
       <p class="headline" role="status">{@remark.headline}</p>
       <p class="detail">{@remark.detail}</p>
     </div>
-    if game.play is not :drawing(_) and not game.is_building { <Choices/> }
+    if game.play is not :drawing(_, _) and not game.is_building { <Choices/> }
   </div>
 }
 

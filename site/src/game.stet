@@ -7,16 +7,17 @@ import ./geometry { Point }
 import ./score { Medal }
 import ./season
 import ./sharing
+import ./stroke { Stroke, can_carry_on }
 import ./town { Town }
 import ./towns { Fixture }
 import ./traffic { Stranded }
 import ./wording
 import ./workshop
 
-// A line has `missed` if it crosses no street.
+// A line has `missed` if it crosses no street. Canceling a stroke goes back to the `earlier` play.
 pub type Play =
   | waiting
-  | drawing(ConeLine)
+  | drawing(stroke: Stroke, earlier: Play)
   | missed(ConeLine)
   | refused(ConeLine)
   | playing(Attempt)
@@ -83,9 +84,12 @@ pub live hinted: List<Size> = @gold_streets[..min(@hints_given, @gold_streets.si
 
 pub live line: ConeLine? = match @play {
   :waiting => none
-  :drawing(laid) | :missed(laid) | :refused(laid) => laid
+  :drawing(stroke, _) => stroke.line
+  :missed(laid) | :refused(laid) => laid
   :playing(go) => go.line
 }
+
+pub live finished_line: ConeLine? = if @play is :drawing(_, _) { none } else { @line }
 
 // These two follow the line while it's being drawn, so the player can see what it would do.
 pub live crossed: List<Size> = if @line is some(laid) { @plan.crossed_by(laid) } else { [] }
@@ -159,32 +163,45 @@ pub fn give_hint() {
   clear()
 }
 
-// Every way of moving on comes through here, so a finished line always gets its score, and a link
-// never outstays its line.
+// Every way of leaving a line comes through here, so a finished line always gets its score, and a
+// link never outstays its line.
 pub fn clear() {
   if @is_switching { score_unseen() }
   sharing.forget_link()
+  @is_shared = false
   @play = :waiting
 }
 
 // This is for a line whose town has changed under it, which leaves nowhere to enter it.
 pub fn drop_line() { (@play, @followed) = (:waiting, none) }
 
+// Carries on the finished line if its last cone is within reach, and otherwise starts a new one.
 pub fn start_line(start: Point) {
-  clear()
-  @play = :drawing(ConeLine(start))
+  // The old line counts either way. Scoring it comes first, since that can find its town changed.
+  if @is_switching { score_unseen() }
+
+  if @finished_line is some(laid) and can_carry_on(laid, start) {
+    @play = :drawing(Stroke(laid), @play)
+  } else {
+    clear()
+    @play = :drawing(Stroke(ConeLine(start)), :waiting)
+  }
 }
 
 pub fn extend_line(target: Point) {
-  if edit @play is :drawing(laid) { laid.extend_to(target) }
+  if edit @play is :drawing(stroke, _) { stroke.extend_to(target) }
 }
 
 pub fn cancel_line() {
-  if @play is :drawing(_) { clear() }
+  if @play is :drawing(_, earlier) { @play = copy earlier }
 }
 
 pub fn finish_line() {
-  if @play is :drawing(laid) { try_line(copy laid) }
+  :drawing(stroke, _) = copy @play else return
+  if stroke.line != stroke.before { sharing.forget_link() }
+
+  // A link's line is someone else's work until it closes a street that it didn't come with.
+  try_line(stroke.line, is_from_link: @is_shared and @crossed == @plan.crossed_by(stroke.before))
 }
 
 // Every line starts from the same usual evening, so the same line always gets the same score.

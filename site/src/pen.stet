@@ -70,7 +70,7 @@ pub fn interrupt(pointer: Int) {
   if @drag?.pointer == pointer { put_down() }
 }
 
-// Abandons a line that's half drawn, or whatever a builder is dragging.
+// Abandons the cones that are being laid, or whatever a builder is dragging.
 pub fn put_down() {
   @cursor = none
   @drag = none
@@ -93,5 +93,9 @@ pub fn press_at_cursor(is_space: Bool) {
   if game.is_building { return tools.press_at_cursor(picks_up: is_space) }
   at = @cursor else cursor_home
   @cursor = at
-  if game.play is :drawing(_) { game.finish_line() } else { game.start_line(at) }
+  if game.play is :drawing(_, _) { return game.finish_line() }
+  game.start_line(at)
+
+  // A line that's carried on may end a little way from the cursor.
+  game.extend_line(at)
 }

@@ -85,3 +85,13 @@ pub fn fill(tab: BrowserTab, entries: [(Str, Str)]) {
 }
 
 pub fn signs(tab: BrowserTab) -> Text { tab.texts(css(".signpost .minutes")).join(", ") }
+
+// Where each cone on the map stands, such as "370,235".
+pub fn cones(tab: BrowserTab) -> List<Text> {
+  (tab.attribute(css(".cone-line polyline"), "points") else "").split(' ').list().map(at => copy at)
+}
+
+pub fn copied_link(tab: BrowserTab, button: Str) -> Text {
+  tab.click(button)
+  "/?{(tab.copied() else panic("nothing was copied")).cut('?').1 else ""}"
+}

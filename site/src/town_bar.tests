@@ -20,11 +20,6 @@ fn open_link(address: Str, browser: Str = "tab") -> BrowserTab {
   tab
 }
 
-fn copied_link(tab: BrowserTab) -> Text {
-  tab.click("Challenge a friend")
-  "/?{(tab.copied() else panic("nothing was copied")).cut('?').1 else ""}"
-}
-
 fn tabs_after_the_league(tab: BrowserTab) -> List<Text> { tab.texts(css("[role=tab]"))[6..] }
 
 test "a friend gets the town by its name, beats the challenge, and keeps nothing" {
@@ -37,7 +32,7 @@ test "a friend gets the town by its name, beats the challenge, and keeps nothing
   expect not tab.is_visible("Challenge a friend")
   tab.click("Skip to the score")
   expect headline(tab) == "It helped! The town saves 80 minutes a night."
-  expect copied_link(tab) == link()
+  expect player.copied_link(tab, "Challenge a friend") == link()
 
   friend = open_link(link(), browser: "phone")
   expect town_name(friend) == "Café & <b>Co" and friend.count(css(".cone-line")) == 0
@@ -72,7 +67,7 @@ test "matching a challenge doesn't beat it, and a better line can be sent back" 
   expect tab.count(css(".earned.gold")) == 1 and not tab.is_visible("Share this line")
 
   player.play_out(tab, across_new_bridge)
-  reply = open_link(copied_link(tab), browser: "phone")
+  reply = open_link(player.copied_link(tab, "Challenge a friend"), browser: "phone")
   player.play_out(reply, across_old_bridge)
   expect reply.texts(css(".earned")) == ["Silver! Save 69 min"] and town_name(reply) == cafe
 }

@@ -1,0 +1,133 @@
+// These follow a line that's carried on through the page.
+import test_tabs { BrowserTab, css, open_tab, wait }
+import ./player {
+  across_the_zip, cones, copied_link, detail, headline, map, my_best, open_town, play_out,
+}
+
+with test_tabs
+
+fn saves(minutes: Int) -> Text { "It helped! The town saves {minutes} minutes a night." }
+
+fn shut(tab: BrowserTab) -> List<Text> { tab.texts(css(".signpost.closed .name")) }
+
+const snarl_gold = [(70.0, 215.0), (105.0, 258.0), (160.0, 325.0), (260.0, 440.0), (510.0, 500.0)]
+
+test "Great Snarl's gold can be won a street at a time, and the whole line is kept" {
+  set_time_limit(120s)
+  tab = open_town("Great Snarl")
+  streets: List<Text> = ["Tangle Lane", "Stage Lane", "Knot Lane", "The Tunnel"]
+  for i, minutes in [52, 82, 126, 182] {
+    play_out(tab, snarl_gold[i..i + 2])
+    expect headline(tab) == saves(minutes) and shut(tab) == streets[..i + 1]
+  }
+
+  expect tab.texts(css(".total")) == ["1,146 min in all", "964 min in all"]
+  expect tab.texts(css(".earned")) == ["Gold! Save 182 min"]
+  laid = cones(tab)
+
+  tab.reload()
+  player.go_to(tab, "Great Snarl")
+  tab.click("My best line")
+  expect shut(tab) == streets and cones(tab) == laid
+}
+
+const across_the_chute = [(90.0, 365.0), (240.0, 365.0)]
+
+test "a drag from 40 away carries the line on, and one from 41 starts a new line" {
+  set_time_limit(120s)
+  tab = open_town("Hubbub")
+  play_out(tab, across_the_chute)
+  expect headline(tab) == saves(40) and shut(tab) == ["The Chute"]
+  play_out(tab, [(280.0, 365.0), (440.0, 365.0)])
+  expect headline(tab) == saves(81) and shut(tab).sorted() == ["Market Street", "The Chute"]
+
+  friend = open_tab(copied_link(tab, "Share this line"), browser: "phone")
+  expect shut(friend) == shut(tab) and cones(friend) == cones(tab)
+
+  tab.click("Clear")
+  play_out(tab, across_the_chute)
+  play_out(tab, [(281.0, 365.0), (440.0, 365.0)])
+  expect shut(tab) == ["Market Street"] and cones(tab)[0] == "281,365"
+  expect headline(tab) == "Own goal. The town loses 11 minutes a night."
+}
+
+test "a line that crossed no street can be carried on" {
+  tab = open_town("Little Braess")
+  player.draw(tab, [(370.0, 235.0), (420.0, 235.0)])
+  expect headline(tab) == "That line crosses no street."
+  play_out(tab, [(420.0, 235.0), (530.0, 235.0)])
+  expect headline(tab) == saves(112) and shut(tab) == ["The Zip"] and cones(tab)[0] == "370,235"
+}
+
+test "a click on the last cone does nothing, and doubling back leaves that cone standing" {
+  tab = open_town("Little Braess")
+  play_out(tab, [(400.0, 235.0), (455.0, 235.0)])
+  laid = cones(tab)
+  expect laid == ["400,235", "422,235", "444,235", "455,235"]
+  player.draw(tab, [(455.0, 235.0)])
+  expect cones(tab) == laid and headline(tab) == saves(112)
+
+  play_out(tab, [(455.0, 235.0), (400.0, 280.0)])
+  expect cones(tab) == laid + ["438,249", "421,263", "404,277", "400,280"]
+  expect headline(tab) == saves(112) and shut(tab) == ["The Zip"]
+}
+
+test "Enter carries on from the cursor" {
+  tab = open_town("Little Braess")
+  tab.press_in(map(), "enter")
+  for key in ["right", "right", "right", "enter"] { tab.press(key) }
+  wait(15s)
+  expect shut(tab) == ["The Zip"]
+  for key in ["enter", "right", "enter"] { tab.press(key) }
+  wait(15s)
+  expect cones(tab) == ["400,240", "422,240", "444,240", "460,240", "480,240"]
+  expect headline(tab) == saves(112)
+
+  // From 40 away it reaches the cursor at once, and from 60 it's a new line.
+  for key in ["right", "right", "enter", "enter"] { tab.press(key) }
+  expect cones(tab)[4..] == ["480,240", "502,240", "520,240"]
+  for key in ["right", "right", "right", "enter"] { tab.press(key) }
+  expect cones(tab) == ["580,240"]
+}
+
+// A phone's map is on its side.
+fn swipe(tab: BrowserTab, from: (F64, F64), to: (F64, F64)) {
+  tab.finger_down(map(), 600.0 - from.1, from.0)
+  tab.finger_move(map(), 600.0 - to.1, to.0)
+  tab.finger_up()
+  wait(15s)
+}
+
+test "a line that's carried on by touch becomes My town's best, and a challenge" {
+  set_time_limit(120s)
+  tab = player.open_builder()
+  tab.resize(390, 800)
+  player.start_again(tab, "Copy of Hubbub")
+  tab.click("Play")
+  swipe(tab, (90.0, 365.0), (240.0, 365.0))
+  expect my_best(tab) == "My best saves 40 minutes"
+  swipe(tab, (240.0, 365.0), (440.0, 365.0))
+  expect my_best(tab) == "My best saves 81 minutes"
+
+  friend = open_tab(copied_link(tab, "Challenge a friend"), browser: "phone")
+  friend.set_frame_rate(2)
+  expect friend.texts(css(".medals .gold")) == ["Gold Save 81 min"]
+  play_out(friend, across_the_chute)
+  play_out(friend, [(240.0, 365.0), (440.0, 365.0)])
+  expect friend.texts(css(".earned")) == ["Gold! Save 81 min"]
+}
+
+test "the same cones get the same score, in one go or carried on" {
+  set_time_limit(120s)
+  (whole, pieces) = (open_town("Hubbub"), open_town("Hubbub"))
+  play_out(whole, [(90.0, 365.0), (440.0, 365.0)])
+
+  // The first piece ends on a full step, and is left while its drivers are still switching.
+  player.draw(pieces, [(90.0, 365.0), (244.0, 365.0)])
+  wait(2s)
+  play_out(pieces, [(244.0, 365.0), (440.0, 365.0)])
+  expect cones(pieces) == cones(whole) and headline(pieces) == saves(81)
+  for part in [css(".side"), css(".detail"), css(".signpost"), css(".report tbody tr")] {
+    expect pieces.texts(part) == whole.texts(part)
+  }
+}
