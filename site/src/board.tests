@@ -67,6 +67,25 @@ test "the map keeps still for a whole drag, whatever the window and whatever cam
   }
 }
 
+test "the map keeps still while a line is carried on, and when Escape brings its report back" {
+  set_time_limit(240s)
+  (width, height) = each((1280, 800), (390, 800), (844, 390))
+  tab = open_town("Little Braess")
+  tab.resize(width, height)
+  for scene in [Scene.switching, Scene.scored] {
+    set_scene(tab, scene)
+    tab.scroll_by(map(), 0.0, 200.0)
+    point_in_town(tab, (460.0, 260.0))
+    box = tab.bounding_box(map())
+    tab.pointer_down()
+    point_in_town(tab, (500.0, 300.0))
+    expect headline(tab) == "Closing The Zip…" and tab.bounding_box(map()) == box
+    tab.press("escape")
+    expect tab.count(css(".report")) == 1 and tab.bounding_box(map()) == box
+    tab.pointer_up()
+  }
+}
+
 test "the map keeps still when the sixth gold arrives during a drag" {
   tab = open_town("Little Braess")
   tab.resize(440, 956)

@@ -131,3 +131,105 @@ test "the same cones get the same score, in one go or carried on" {
     expect pieces.texts(part) == whole.texts(part)
   }
 }
+
+type Interruption = escape | canceled_touch | blur
+
+test "Escape, or an interrupted drag, takes back just the new cones" {
+  set_time_limit(120s)
+  interruption = each(Interruption.all)
+  tab = open_town("Little Braess")
+  play_out(tab, across_the_zip)
+  (laid, report) = (cones(tab), tab.texts(css(".report tbody tr")))
+
+  onward = [(530.0, 235.0), (700.0, 100.0)]
+  if interruption == :canceled_touch {
+    tab.finger_down(map(), onward[0].0, onward[0].1)
+    tab.finger_move(map(), onward[1].0, onward[1].1)
+  } else {
+    player.drag(tab, onward)
+  }
+
+  expect headline(tab) == "Closing North Avenue and The Zip…"
+  expect detail(tab) == "21 cones left. Escape cancels."
+  match interruption {
+    :escape => tab.press("escape")
+    :canceled_touch => tab.cancel_touch()
+    :blur => tab.focus("Pause the cars")
+  }
+
+  if interruption != :canceled_touch {
+    tab.point_at(map(), 720.0, 90.0)
+    tab.pointer_up()
+  }
+
+  expect cones(tab) == laid and laid.size == 9 and shut(tab) == ["The Zip"]
+  expect headline(tab) == saves(112) and tab.texts(css(".report tbody tr")) == report
+  expect player.car_counts(tab) == "8 cars, 8 cars, 8 cars, 8 cars, 0 cars"
+}
+
+test "Escape brings back a line that missed or was refused" {
+  (line, verdict) = each(
+    ([(370.0, 235.0), (420.0, 235.0)], "That line crosses no street."),
+    (player.across_town, "Refused! Ada, Bo and 14 others would have no way home."),
+  )
+  tab = open_town("Little Braess")
+  player.draw(tab, line)
+  laid = cones(tab)
+  player.drag(tab, [line[1], (530.0, 235.0)])
+  expect cones(tab).size > laid.size
+  tab.press("escape")
+  tab.pointer_up()
+  expect cones(tab) == laid and headline(tab) == verdict and shut(tab).is_empty()
+}
+
+test "a line counts if it's carried on before its score, whatever becomes of the new cones" {
+  set_time_limit(120s)
+  tab = open_town("Little Braess")
+  player.draw(tab, across_the_zip)
+  wait(2s)
+  player.drag(tab, [(530.0, 235.0), (700.0, 100.0)])
+  expect player.notices(tab)
+    == ["Your line in Little Braess saved 112 minutes, and is your new best."]
+  if each(true, false) {
+    tab.press("escape")
+    expect headline(tab) == saves(112)
+  }
+
+  tab.pointer_up()
+  tab.click("Clear")
+  tab.click("My best line")
+  expect cones(tab).size == 9 and tab.texts(css(".standing")) == ["1 of 6 golds"]
+}
+
+test "a link's line is still the link's after Escape, and wins nothing until it closes more" {
+  set_time_limit(120s)
+  link = "/?town=hubbub&line=90.365-112.365-134.365-156.365-178.365-200.365-222.365-240.365"
+  tab = open_tab(link)
+  tab.set_frame_rate(2)
+  player.drag(tab, [(240.0, 365.0), (440.0, 365.0)])
+  tab.press("escape")
+  tab.pointer_up()
+  expect headline(tab) == saves(40) and tab.address() == link
+
+  // This lays no cone, since it ends where it began.
+  play_out(tab, [(240.0, 365.0), (260.0, 365.0), (240.0, 365.0)])
+  expect headline(tab) == saves(40) and tab.address() == link
+
+  play_out(tab, [(240.0, 365.0), (260.0, 365.0)])
+  expect headline(tab) == saves(40) and tab.address() == "/"
+  expect tab.stored(:local, "cabinet") is none
+
+  play_out(tab, [(260.0, 365.0), (440.0, 365.0)])
+  expect headline(tab) == saves(81) and tab.texts(css(".standing")) == ["1 of 6 golds"]
+}
+
+test "Escape doesn't bring back a line whose town another tab has changed" {
+  set_time_limit(120s)
+  (tab, builder) = (open_town("My town"), player.open_builder())
+  play_out(tab, across_the_zip)
+  player.drag(tab, [(530.0, 235.0), (700.0, 100.0)])
+  player.start_again(builder, "Copy of Hubbub")
+  tab.press("escape")
+  tab.pointer_up()
+  expect tab.count(css(".cone-line")) == 0 and my_best(tab) == player.no_best
+}
