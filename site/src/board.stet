@@ -13,7 +13,8 @@ import ./survey
 const narrow_screen = "(max-width: 600px) and (orientation: portrait)"
 const phone_screen = "{narrow_screen}, (max-height: 480px) and (orientation: landscape)"
 
-const playing_keys = "The arrow keys move a cursor. Enter starts a line of cones, and finishes it."
+const playing_keys = "The arrow keys move a cursor. Enter starts a line of cones, and finishes it. "
+  + "Near the last cone of a finished line, Enter carries that line on."
 
 const building_keys =
   "The arrow keys move a cursor. Enter uses the tool, and Space picks up a junction."

@@ -10,6 +10,13 @@ fn saves(minutes: Int) -> Text { "It helped! The town saves {minutes} minutes a 
 
 fn shut(tab: BrowserTab) -> List<Text> { tab.texts(css(".signpost.closed .name")) }
 
+// Where the ring's center is, if there's one on the map.
+fn ring(tab: BrowserTab) -> Text? {
+  circle = css(".cone-line .ring .rim")
+  if tab.count(circle) == 0 { return none }
+  "{try tab.attribute(circle, "cx")},{try tab.attribute(circle, "cy")}"
+}
+
 const snarl_gold = [(70.0, 215.0), (105.0, 258.0), (160.0, 325.0), (260.0, 440.0), (510.0, 500.0)]
 
 test "Great Snarl's gold can be won a street at a time, and the whole line is kept" {
@@ -19,6 +26,7 @@ test "Great Snarl's gold can be won a street at a time, and the whole line is ke
   for i, minutes in [52, 82, 126, 182] {
     play_out(tab, snarl_gold[i..i + 2])
     expect headline(tab) == saves(minutes) and shut(tab) == streets[..i + 1]
+    expect ring(tab) == "{snarl_gold[i + 1].0.to_fixed(0)},{snarl_gold[i + 1].1.to_fixed(0)}"
   }
 
   expect tab.texts(css(".total")) == ["1,146 min in all", "964 min in all"]
@@ -28,7 +36,7 @@ test "Great Snarl's gold can be won a street at a time, and the whole line is ke
   tab.reload()
   player.go_to(tab, "Great Snarl")
   tab.click("My best line")
-  expect shut(tab) == streets and cones(tab) == laid
+  expect shut(tab) == streets and cones(tab) == laid and ring(tab) == "510,500"
 }
 
 const across_the_chute = [(90.0, 365.0), (240.0, 365.0)]
@@ -150,7 +158,7 @@ test "Escape, or an interrupted drag, takes back just the new cones" {
   }
 
   expect headline(tab) == "Closing North Avenue and The Zip…"
-  expect detail(tab) == "21 cones left. Escape cancels."
+  expect detail(tab) == "21 cones left. Escape cancels." and ring(tab) is none
   match interruption {
     :escape => tab.press("escape")
     :canceled_touch => tab.cancel_touch()
@@ -165,6 +173,7 @@ test "Escape, or an interrupted drag, takes back just the new cones" {
   expect cones(tab) == laid and laid.size == 9 and shut(tab) == ["The Zip"]
   expect headline(tab) == saves(112) and tab.texts(css(".report tbody tr")) == report
   expect player.car_counts(tab) == "8 cars, 8 cars, 8 cars, 8 cars, 0 cars"
+  expect ring(tab) == "530,235"
 }
 
 test "Escape brings back a line that missed or was refused" {
@@ -180,6 +189,7 @@ test "Escape brings back a line that missed or was refused" {
   tab.press("escape")
   tab.pointer_up()
   expect cones(tab) == laid and headline(tab) == verdict and shut(tab).is_empty()
+  expect ring(tab) == laid.last()
 }
 
 test "a line counts if it's carried on before its score, whatever becomes of the new cones" {

@@ -27,6 +27,7 @@ test "the rules open and close" {
   tab = open_town("Little Braess")
   tab.click("How to play")
   expect tab.is_visible("How can closing a street help?")
+  expect tab.has_text(css(".rules"), "Drag from inside it to carry the line on")
   tab.click("Play on")
   expect not tab.is_visible("How can closing a street help?")
 }

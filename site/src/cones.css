@@ -2,6 +2,10 @@ polyline { fill: none; stroke: #b84a00; stroke-width: 3; stroke-linejoin: round;
 .shell { fill: var(--cone); stroke: var(--ink); stroke-width: 1.4; stroke-linejoin: round; }
 .band { fill: #fff; }
 
+.ring { fill: none; }
+.rim { stroke: var(--ink); stroke-width: 5.5; }
+.stripe { stroke: var(--cone); stroke-width: 3; }
+
 .stranding { --cone: #e0202e; }
 .refused .cone { transform: rotate(78deg); }
 

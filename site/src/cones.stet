@@ -1,6 +1,8 @@
 // Draws the player's line.
 import ./game
+import ./geometry { Point }
 import ./roads { Upright }
+import ./stroke { reach }
 
 pub view Cones() {
   line = game.line else return
@@ -11,10 +13,19 @@ pub view Cones() {
     class.refused={game.play is :refused(_)}
     class.stranding={not game.stranded.is_empty()}
   >
+    if game.finished_line is not none { <Ring at={line.tip()}/> }
     <polyline points={line.cones.map(cone => "{cone.x},{cone.y}").join(" ")}/>
     for i, cone in line.cones key i {
       <Upright at={cone}><Cone place={i}/></Upright>
     }
+  </g>
+}
+
+// Shows where to take hold, to carry the line on. It's wider than a sign, so none can hide it.
+view Ring(at: Point) {
+  <g class="ring">
+    <circle class="rim" cx={at.x} cy={at.y} r={reach}/>
+    <circle class="stripe" cx={at.x} cy={at.y} r={reach}/>
   </g>
 }
 

@@ -56,8 +56,12 @@ view Rules() {
       "driver who joins a lane adds a minute to it, so a route that looks quicker may not be."
     </p>
     <p>
+      "The last cone of a finished line wears a ring. Drag from inside it to carry the line on, or "
+      "from anywhere else to start a new one. Escape takes back just the new cones."
+    </p>
+    <p>
       "With a keyboard, Tab to the map. The arrows move a cursor, and Enter starts and finishes a "
-      "line."
+      "line. Inside the ring, Enter carries the line on."
     </p>
     <h3>"Building your own town"</h3>
     <p>
