@@ -93,12 +93,15 @@ view Layers() {
       <scenery.Scenery/>
       <roads.Roads/>
       <roster.FollowedRoute/>
-      <roads.Signs is_turned={@is_turned} has_large_names={@has_large_names}/>
-      <cars.Cars key={game.plan}><roads.Places/></cars.Cars>
+      <cars.Cars key={game.plan}>
+        <roads.Places/>
+        <coach.Hints/>
+        <cones.Cones/>
+        // The signs go over the cones, so that a line can't hide their words.
+        <roads.Signs is_turned={@is_turned} has_large_names={@has_large_names}/>
+      </cars.Cars>
       if game.is_building { <roads.JunctionNumbers/><survey.Survey/> }
-      <coach.Hints/>
       <coach.Demonstration has_large_names={@has_large_names}/>
-      <cones.Cones/>
       if pen.cursor is some(at) { <circle class="cursor" cx={at.x} cy={at.y} r="11"/> }
     </g>
   </svg>

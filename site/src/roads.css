@@ -24,7 +24,9 @@ text { text-anchor: middle; dominant-baseline: central; fill: var(--ink); }
 .signpost rect { fill: var(--paper); stroke: #0003; }
 .signpost .minutes { font-size: 13.5px; font-weight: 700; }
 .signpost .cars { font-size: 11px; }
-.signpost .name { font-style: italic; font-weight: 600; opacity: 0.8; }
+.signpost .name, .name-outlines { font-style: italic; font-weight: 600; }
+.signpost .name { opacity: 0.8; }
+.name-outlines text { fill: var(--ground); stroke: var(--ground); stroke-width: 4; stroke-linejoin: round; }
 .signpost.closed rect { fill: #ffd23e; stroke: var(--ink); }
 
 .building { fill: var(--crew); stroke: var(--ink); stroke-width: 2.5; stroke-linejoin: round; }

@@ -2,7 +2,7 @@
 import icons { Icon }
 import ./game
 import ./geometry { Point }
-import ./pose
+import ./pose { Pose }
 import ./signposts
 import ./town { Trade }
 
@@ -33,13 +33,19 @@ pub view Signs(is_turned: Bool, has_large_names: Bool) {
   // A phone draws the map at about 0.6 of its size, and a name needs 9 pixels on the screen.
   name_size = if has_large_names { 15.5 } else { 11.5 }
 
+  // A name has no board, so an outline sets it off from the cones. These go under all of the signs,
+  // which may overlap a name in a built town.
+  if game.line is not none {
+    <g class="name-outlines" font-size={name_size} aria-hidden="true">
+      for street, post in @posts key street {
+        <text transform={right_side_up(post.name, is_turned).transform()}>
+          {game.plan.roads[street].name}
+        </text>
+      }
+    </g>
+  }
   for street, post in @posts key street {
-    is_backward = if is_turned {
-      post.name.heading.sin() > 0.0
-    } else {
-      post.name.heading.cos() < 0.0
-    }
-    name_pose = if is_backward { post.name.turned_round() } else { post.name }
+    name_pose = right_side_up(post.name, is_turned)
     is_closed = game.coned_off.has(Size(street))
     <g class="signpost" class.closed={is_closed}>
       <text class="name" font-size={name_size} transform={name_pose.transform()}>
@@ -60,6 +66,11 @@ pub view Signs(is_turned: Bool, has_large_names: Bool) {
       </Upright>
     </g>
   }
+}
+
+fn right_side_up(name: Pose, is_turned: Bool) -> Pose {
+  is_backward = if is_turned { name.heading.sin() > 0.0 } else { name.heading.cos() < 0.0 }
+  if is_backward { name.turned_round() } else { name }
 }
 
 pub view Places() {

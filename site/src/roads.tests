@@ -1,5 +1,7 @@
 import math { pi }
 import test_tabs { BoundingBox, css }
+import ./cone_line { ConeLine }
+import ./geometry { Point }
 import ./player { map, open_town }
 import ./towns { Fixture }
 
@@ -59,4 +61,25 @@ test "on a phone, every street's name is at least 9 pixels, and nothing hides it
 test "in a larger window, the street names keep their size" {
   tab = open_town("Little Braess")
   expect tab.count(css(`.name[font-size="11.5"]`)) == 5
+}
+
+test "the signs are drawn over the cones, and the ring shows all round one that it ends on" {
+  set_time_limit(120s)
+  (width, height) = each((1280, 800), (390, 800))
+  plan = Fixture.great_snarl.town()
+  tunnel = plan.roads.find_where(road => road.name == "The Tunnel") else panic("it's a street")
+  post = signposts.place(plan.roads, has_large_names: width == 390)[tunnel]
+  line = ConeLine.through([Point(260, 440), post.sign])
+
+  tab = open_town("Great Snarl")
+  tab.resize(width, height)
+  tab.visit("/?town=great_snarl&line={line.code()}")
+
+  // Whatever comes later in an SVG is drawn on top.
+  expect tab.count(css(".cone-line ~ .name-outlines ~ .signpost")) == plan.roads.size
+  expect tab.texts(css(".name-outlines text")) == player.street_names(tab)
+
+  ring = tab.bounding_box(css(".ring .stripe"))
+  sign = tab.bounding_boxes(css(".signpost rect"))[tunnel]
+  expect is_inside(sign, ring) and ring.width > sign.width.hypot(sign.height)
 }
