@@ -1,5 +1,6 @@
 // These follow a line that's carried on through the page.
 import test_tabs { BrowserTab, css, open_tab, wait }
+import ./challenge { largest_challenge }
 import ./player {
   across_the_zip, cones, copied_link, detail, headline, map, my_best, open_town, play_out,
 }
@@ -242,4 +243,20 @@ test "Escape doesn't bring back a line whose town another tab has changed" {
   tab.press("escape")
   tab.pointer_up()
   expect tab.count(css(".cone-line")) == 0 and my_best(tab) == player.no_best
+}
+
+test "in the largest town, a line is carried on until its cones run out, and no further" {
+  set_time_limit(240s)
+  tab = open_tab("/?challenge={largest_challenge().code()}")
+  tab.set_frame_rate(2)
+  play_out(tab, [(300.0, 130.0), (330.0, 130.0)])
+  play_out(tab, [330.0, 550.0, 330.0, 550.0, 330.0, 550.0].map(x => (x, 130.0)))
+  full = cones(tab)
+  expect full.size == 40 and headline(tab) == saves(112) and ring(tab) == "440,130"
+
+  player.drag(tab, [(440.0, 130.0), (440.0, 400.0)])
+  expect detail(tab) == "0 cones left. Escape cancels."
+  tab.pointer_up()
+  tab.click("Skip to the score")
+  expect cones(tab) == full and headline(tab) == saves(112)
 }
