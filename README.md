@@ -32,6 +32,7 @@ These are proved, for any town and any line.
 | Rule | In site/src |
 |-|-|
 | A line has 1 to 40 cones, each within 23 of the one before, on a map that's 900 wide. That goes for one from a link too. | cone_line.stet |
+| A line can be carried on from just the spots within 40 of its last cone. That keeps every cone that was down, in its place and order, and the new ones reach the pointer unless they run out. | stroke.stet, cone_line.stet |
 | The closed streets are just those whose center line shares a point with the line. A lone cone closes none. | attempt.stet, town.stet, geometry.stet |
 | A line is refused if it leaves anyone with no way home, and only then. | attempt.stet, traffic.stet |
 | Every line starts from the town's usual evening. That has the town's own streets and drivers, who set out on the routes that are quickest when empty and take turns until they've settled. | attempt.stet, town.stet, traffic.stet |
@@ -42,7 +43,7 @@ These are proved, for any town and any line.
 | A lane takes a minute more for each car, and no other street is slowed. | streets.stet, traffic.stet |
 | The switching never goes on forever. | potential.stet, attempt.stet |
 | There's no score until nobody is blocked and nobody has a quicker open route of any kind. The score then holds each driver's own trips, before and after, and the saving counts them all. | attempt.stet, traffic.stet, satnav.stet, score.stet |
-| Closing the same streets always gets the same score, whether you watch or skip to it. Skipping keeps the line, the closed streets, the traffic before and the switches so far. | attempt.stet |
+| Closing the same streets always gets the same score, however the line was laid, and whether you watch or skip to it. Skipping keeps the line, the closed streets, the traffic before and the switches so far. | attempt.stet |
 | Laying cones, closing streets, switching and working out each driver's trips never panic. | cone_line.stet, attempt.stet |
 | Any saving earns a medal, and nothing else does. Silver takes half of gold's saving, and gold takes all of it. | score.stet |
 | Entering a line never lowers a town's best. The best saving is kept with the line that it was entered with, and a tie keeps the earlier one. An entry is called a new best just when it beats the saved one. | trophies.stet |
@@ -74,6 +75,8 @@ These are only tested.
   streets, whether or not a line could close it, and skips only those that strand someone or that a
   lower bound rules out. The bound is argued in a comment, and tested on every set in three towns.
 - That the cones head straight for the pointer, evenly spaced, and that a line reads back from its code.
+- That the page carries on the line that's on the map, plays the whole of it, and brings the old one
+  back on Escape. That the signs are drawn over the cones, and that the ring is wider than a sign.
 - That each street is drawn between its own junctions, and meets no other away from its ends.
 - That the map keeps still during a drag, in five sizes of window, and that no medal moves it.
 - That the map fits a wide window, and that a phone's street names are large enough and clear of the
@@ -100,7 +103,8 @@ Each turn is also compared with a model that tries every route, in small generat
   so closing the same streets always gets the same score.
 - If two routes are equally quick, trace both back from home. Where they part, the driver takes the
   one whose street comes first in the town's list, which for the league is in towns.stet.
-- Replaying a link doesn't add to your medals. Drawing the same line yourself does.
+- Replaying a link doesn't add to your medals. Drawing the same line yourself does, and so does
+  carrying it on across another street.
 - Street names are larger on a phone, which is a window that's upright and at most 600 wide, or
   sideways and at most 480 tall.
 
@@ -161,6 +165,8 @@ The owner didn't say, so these were decided here.
 - Any finished line can be carried on, even one that was refused or crosses no street. The 40 cones
   are for the whole line, so a full one is just played again.
 - Enter lays cones as far as the cursor at once. Space does the same, as it does for a new line.
+- The ring is drawn at the full reach of 40, so no sign can hide it. Signs and street names go over
+  the cones and the ring, and names are outlined while there's a line on the map.
 
 ## My town, and challenges
 
@@ -208,7 +214,7 @@ The owner didn't say, so these were decided here.
 - If another tab edits My town, this one shows that, closes any form, and has nothing left to undo.
   Unless that was a renaming, a line that's in play here is dropped unscored.
 - A saved town that can't be read, or breaks a limit, gives way to the copy of Little Braess.
-- Signs may overlap each other, or a street's name, in a built town.
+- Signs may overlap each other, a street's name or a building, in a built town.
 
 ## The code
 
