@@ -32,12 +32,25 @@ test "the 40 cones are for the whole line, and a full one stays as it is" {
   expect full.cones_left() == 0 and stroke_through(full, [Point(900, 600)]) == full
 }
 
+test "a fortieth cone that lands a full step on, just under the pointer, stays there" {
+  before = ConeLine.through([Point(0, 0), Point(0, 574)])
+  line = stroke_through(before, [Point(0, 310), Point(5, 113)])
+  expect line.cones_left() == 0 and line.tip() == Point(0, 310)
+}
+
 test "carrying on lays the cones that a new line from the last cone would, while they last" (
   start: Point,
   end: Point,
   moves: List<Point>,
 ) {
   before = ConeLine.through([start, end])
-  whole = before.cones + ConeLine.through([before.tip()] + moves).cones[1..]
+  var onward = ConeLine(before.tip()), whole = before.cones
+  for move in moves {
+    // As in any line, the fortieth cone is put down for good once it's a full step on.
+    if whole.size >= 40 and whole[38].distance_to(whole[39]) > 21.0 { break }
+    onward.extend_to(move)
+    whole = before.cones + onward.cones[1..]
+  }
+
   expect stroke_through(before, moves).cones == whole[..min(whole.size, 40)]
 }
