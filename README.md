@@ -32,12 +32,12 @@ These are proved, for any town and any line.
 | Rule | In site/src |
 |-|-|
 | A line has 1 to 40 cones, each within 23 of the one before, on a map that's 900 wide. That goes for one from a link too. | cone_line.stet |
-| A line can be carried on from just the spots within 40 of its last cone. That keeps every cone that was down, in its place and order, and the new ones reach the pointer unless they run out. | stroke.stet, cone_line.stet |
+| A line can be carried on from within 40 of its last cone, and from nowhere else. Every cone that was down keeps its place and order, and the new ones reach the pointer unless they run out. | stroke.stet, cone_line.stet |
 | The closed streets are just those whose center line shares a point with the line. A lone cone closes none. | attempt.stet, town.stet, geometry.stet |
 | A line is refused if it leaves anyone with no way home, and only then. | attempt.stet, traffic.stet |
-| Every line starts from the town's usual evening. That has the town's own streets and drivers, who set out on the routes that are quickest when empty and take turns until they've settled. | attempt.stet, town.stet, traffic.stet |
+| Every line starts from the town's usual evening, with no cones. To find that, the town's drivers set out on the routes that are quickest when empty, and take turns until they've settled. | attempt.stet, town.stet, traffic.stet |
 | A turn changes one driver's route, and only to a strictly shorter trip. Any open route counts as shorter than one through the cones. | traffic.stet |
-| Turns go in the order that's given below. The driver takes their quickest open route, and breaks a tie as below. | attempt.stet, traffic.stet, satnav.stet |
+| Blocked drivers go first, and then the first on the list who can gain. Each takes their quickest open route, and breaks a tie as "Where the brief is silent" says. | attempt.stet, traffic.stet, satnav.stet |
 | Each switch is recorded with the driver who made it, the route that they left, and their minutes before and after. | attempt.stet, traffic.stet |
 | Street counts always match the drivers' routes, and each route leads from work to home. | traffic.stet |
 | A lane takes a minute more for each car, and no other street is slowed. | streets.stet, traffic.stet |
@@ -48,26 +48,30 @@ These are proved, for any town and any line.
 | Any saving earns a medal, and nothing else does. Silver takes half of gold's saving, and gold takes all of it. | score.stet |
 | Entering a line never lowers a town's best. The best saving is kept with the line that it was entered with, and a tie keeps the earlier one. An entry is called a new best just when it beats the saved one. | trophies.stet |
 | The next town is never the current one, or one whose gold is won. There's one whenever another gold is left. | towns.stet |
-| A built town is accepted just when it keeps all the limits below, whether it comes from an edit, a link or storage. Distances and crossings are exact. Checking a town or making an edit never panics. | limits.stet, geometry.stet, blueprint.stet, edits.stet |
+| No edit, link or save gives a built town that breaks a limit in "My town, and challenges". The check passes every town that keeps them, and measures distances and crossings exactly. Checking a town or making an edit never panics. | limits.stet, geometry.stet, blueprint.stet, edits.stet |
 | A built town is played with its own streets and crews, in their order, and each street is straight. It's finished just when it has a crew, and every crew has a way home. | blueprint.stet |
-| My town's best, and a challenge's gold, are the score of their line in that town. Only a finished town has either, and only for a line that saves time. | blueprint.stet, my_town.stet, challenge.stet |
-| A line becomes My town's best just when it saves more than the last. The best is dropped by starting again, and by any edit that changes more than names. Undoing an edit brings back the town, with a best that's at least as good. | my_town.stet |
+| My town's best, and a challenge's gold, are what their line saves in that town, if the line can be played. An unfinished town has neither, and nor does a line that's played and saves no time. | blueprint.stet, my_town.stet, challenge.stet |
+| A line becomes My town's best just when it saves more than the last. The best is dropped by starting again, and by any edit that changes more than names. Going back to an earlier town brings it back unchanged, with a best at least as good as it had. | my_town.stet |
 
 This is where the proofs stop.
 
-- Setting up a town panics if someone has no way home even without cones, or if it has more than 32
-  drivers. Both are checked as it runs. A street to a missing junction panics too, and so does the
-  car of someone who lives where they work. Tests set up and drive all six towns, and
-  generated ones. The limits rule out all but the first for a built town, and the page keeps the
-  drivers of an unfinished one at home. That no edit, link or saved town crashes the page is only tested.
+- No proof covers the page itself: which values it gives to the rules, what it does with their
+  answers, or whether it panics.
+- A line that strands someone is proved to be refused in play. That it can't be My town's best or a
+  challenge's gold, when it comes from a save or a link, is only tested.
+- Bad towns are proved to be kept out. That every good edit, link and save gets in is only tested, and
+  so is which earlier town Undo goes back to.
+- A town panics if it has more than 32 drivers, a street to a missing junction, someone who lives
+  where they work, or someone with no way home even without cones. A built town's limits rule out the
+  first three, and the page doesn't play a town with the fourth. That the six towns have none of these,
+  and that no edit, link or saved town crashes the page, is only tested.
 - The rule for ties needs every street to take at least a minute. That's tested for the six towns,
   and is one of a built town's limits.
-- The claims about totals, medals, best lines, savings, the next town and reading a link cover only calls
-  that don't panic. Nothing is proved about panics in the page's own code.
-- The claims take three things from the code that they judge: how far apart two cones are, what a
-  league town's saved best is, and whether two built towns differ only in names. Those are only tested,
-  as are the records of switches made while skipping.
-- No proof covers which values the page gives to the rules, or what it does with their answers.
+- Adding up totals, awarding medals, keeping best lines, choosing the next town and reading a link
+  aren't proved never to panic. Their rules hold whenever they don't.
+- The proofs trust three helpers that are only tested. Those measure the gap between two cones, look up
+  a league town's saved best, and tell whether two built towns differ only in names.
+- The record of each switch is proved when you watch, and only tested when you skip.
 
 These are only tested.
 
@@ -78,7 +82,9 @@ These are only tested.
 - That the page carries on the line that's on the map, plays the whole of it, and brings the old one
   back on Escape. That the signs are drawn over the cones, and that the ring is wider than a sign.
 - That each street is drawn between its own junctions, and meets no other away from its ends.
-- That the map keeps still during a drag, in five sizes of window, and that no medal moves it.
+- That the map keeps still during a drag, in five sizes of window, and that no medal moves it. Those
+  windows have no touch screen, and no scrollbar that takes up room. With either, the map can move,
+  as REVIEWS.md reports.
 - That the map fits a wide window, and that a phone's street names are large enough and clear of the
   signs, in the test browser's font.
 - That moving on skips to the old line's score and enters it for its own town, and that the link then
