@@ -67,3 +67,54 @@ These follow README.md, but could hurt a player.
 - **Signs and names now cover more than cones in a built town.** A street from (100, 50) to (500, 50)
   puts its sign over the emblem of a home at (300, 100). While a line is down, the outline of a very wide
   name paints grass across the streets and buildings that it overlaps, so a street can look cut.
+
+## 2027-01-08, again, at 0db6254
+
+One small bug was found, in taps on a phone. No wrong score or panic was seen. The code hasn't changed
+since the review above, so its two bugs are still open.
+
+### What was tried
+
+This review looked where the first didn't, on the released site in Chromium.
+
+- A separate model tried every set of streets in all six towns, and skipped none. Its best saving is
+  each town's gold. All six golds were then won by mouse, up to "Champion!", and by keyboard.
+- About 2,800 random clicks, drags and runs of keys, building and playing in two tabs, by mouse and
+  touch. Some drags had the other tab at work in the middle. My town's best was compared with the model
+  884 times while it had one, and the score on show 128 times. They always agreed.
+- Storage that's blocked or cleared, Back after another tab's edits, and a clipboard that refuses.
+- A half-typed town name followed by Play, Undo, a tab or a drag. Odd numbers and names in the forms.
+  Double clicks that land on Remove, which are ignored. Each sign and name in the six copies opens its
+  own street.
+- Escape during a touch drag, and a second finger or the mouse on a button during one.
+- Sorting the match report, forced colors, larger text, and long street names on phones. Carrying on
+  in Great Snarl and in challenges, in eleven sizes of window with no scrollbar, never moved the map.
+
+### Bug
+
+**On a phone, a tap that slips by 5 pixels wipes the line, or adds cones to it.**
+
+- Input: a phone of 390 by 800 with a touch screen, and nothing saved. In Little Braess, draw from
+  (370, 235) to (530, 235), and wait for the saving of 112. Tap the grass at (200, 500), and let the
+  finger slip 5 pixels down the screen, which is about a millimeter, before it lifts.
+- Right: nothing changes. The ticket says "A tap still does nothing", and README.md agrees. Chromium
+  itself counts this touch as a tap, and sends a click for it, as it does for a slip of 12 pixels.
+- Seen: the line and its result go. Two cones stand at (200, 500) and (208, 500), and the page says
+  "That line crosses no street." A saved best is safe, but any other line has to be drawn again. That
+  includes every line in a challenge. A friend's line goes too, and its link leaves the address.
+- Inside the ring, such a tap lays cones. In Great Snarl, draw from (70, 215) to (105, 258), and tap
+  (115, 293) in the same way. The line gains cones at (115, 278) and (123, 293), and is played again.
+- The line is also wiped at 844 by 390 and at 667 by 375. A slip of 4 pixels at 390 by 800 does nothing.
+- This was Chromium's imitation of touch, through its own protocol. Some real phones may hide so small
+  a slip from the page, and none was tried.
+
+### For the owner to decide
+
+- **Undo can't be taken back, and can cost a best.** In My town, move junction 2 to (500, 110), and
+  play a line that saves 112. Press Build and then Undo. The edited town and its best are gone, with
+  no warning and no Redo. Should there be one?
+- **One arrow key throws a challenge away.** With the focus on the Challenge tab, Left goes to My town.
+  The tab and the link go at once, and Back has no step for them, so the player needs the friend's
+  message again. That follows README.md, but a keyboard player may only have been looking along the tabs.
+- **If the browser won't copy a link, there's no other way to get it.** The page says "This browser
+  wouldn't copy the link", and shows it nowhere, so that player can't share a line or send a challenge.
