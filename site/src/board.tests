@@ -177,3 +177,14 @@ test "outside the league too, the map fits a phone and keeps still for a drag" {
     tab.pointer_up()
   }
 }
+
+test "in Build on a phone, all of Undo is on the screen" {
+  set_time_limit(120s)
+  tab = player.open_on_touch_screen("My town", 390, 800)
+  tab.tap("Build")
+  for width in [390, 320, 384, 393, 402, 430] {
+    tab.resize(width, 800)
+    undo = tab.bounding_box("Undo")
+    expect undo.x + undo.width <= F64(width) and not tab.overflows_horizontally(css("html"))
+  }
+}

@@ -1,5 +1,5 @@
 // The steps that a player takes, for the page tests to share.
-import test_tabs { BrowserTab, css, open_tab }
+import test_tabs { BrowserTab, css, open_blank_tab, open_tab }
 import ./towns { Fixture }
 
 pub fn map() -> Text { css("#map") }
@@ -7,6 +7,16 @@ pub fn map() -> Text { css("#map") }
 // The cars' frames are the slow part of a test, so this has few of them.
 pub fn open_town(name: Str) -> BrowserTab {
   tab = open_tab("/")
+  tab.set_frame_rate(2)
+  go_to(tab, name)
+  tab
+}
+
+pub fn open_on_touch_screen(name: Str, width: Int, height: Int) -> BrowserTab {
+  tab = open_blank_tab()
+  tab.add_touch_screen()
+  tab.resize(width, height)
+  tab.visit("/")
   tab.set_frame_rate(2)
   go_to(tab, name)
   tab
