@@ -29,3 +29,84 @@ test("a junction that's dragged after a swipe goes where the finger does", async
   const saved = await tab.run(() => JSON.parse(localStorage.my_town));
   assert.deepEqual(saved.town.junctions[1], { x: 499, y: 110 });
 });
+
+async function drawAcrossTheZip(tab) {
+  await tab.run(() => document.querySelector("#map").scrollIntoView());
+  await tab.press(await tab.placeOf(370, 235));
+  await tab.move(await tab.placeOf(530, 235));
+  await tab.release();
+}
+
+const choosing = (label) => (tab) => tab.choose(label);
+
+// Each screen is reached from the one before.
+const screens = {
+  "the league": async () => {},
+  "drivers who are switching": drawAcrossTheZip,
+  "a gold": choosing("Skip to the score"),
+  "My town": choosing("My town"),
+  "a best in My town": async (tab) => {
+    await drawAcrossTheZip(tab);
+    await tab.choose("Skip to the score");
+  },
+  "Build": choosing("Build"),
+  "a challenge": async (tab) => {
+    const town = JSON.parse(await tab.run(() => localStorage.my_town));
+    town.town.name = "W".repeat(20);
+    await tab.visit(`/?challenge=${Buffer.from(JSON.stringify(town)).toString("base64url")}`);
+    await tab.waitFor(".town-bar");
+  },
+};
+
+// These are every other width that a phone might have, and then each side of a change of layout.
+const widths = [320, ...Array.from({ length: 60 }, (_, step) => 321 + 2 * step)];
+widths.push(460, 480, 481, 540, 600, 601, 667, 760, 761, 844, 940, 941, 1024);
+
+function whatSticksOut(width) {
+  const cutOff = [...document.querySelectorAll("button")].filter((button) => {
+    const { left, right } = button.getBoundingClientRect();
+    return left < 0 || right > width || button.scrollWidth > button.clientWidth;
+  });
+  const names = cutOff.map((button) => button.textContent.trim() || button.ariaLabel);
+  return document.documentElement.scrollWidth > width ? [...names, "the page"] : names;
+}
+
+test("from 320 wide up, every button fits, and no screen scrolls sideways", async (t) => {
+  const tab = await openPhone(t, 390, 800);
+  const misfits = [];
+  for (const [screen, reach] of Object.entries(screens)) {
+    await reach(tab);
+    for (const width of widths) {
+      await tab.resize(width, 800);
+      const parts = await tab.run(whatSticksOut, width);
+      if (parts.length > 0) misfits.push(`${parts.join(" and ")} in ${screen}, at ${width}`);
+    }
+  }
+
+  assert.deepEqual(misfits, []);
+});
+
+// Large text, or a font that wasn't tried, could still make a page too wide.
+for (const [width, height] of [[320, 640], [390, 800], [844, 390]]) {
+  for (const isTooWide of [false, true]) {
+    const page = isTooWide ? "a page that's too wide" : "the page";
+    test(`at ${width} by ${height}, the map keeps still for a drag on ${page}`, async (t) => {
+      const tab = await openBuilder(t, width, height);
+      if (isTooWide) await tab.run(() => (document.querySelector("h1").style.minWidth = "100vw"));
+      await swipeUpFromTheTabs(tab);
+      for (const mode of ["Build", "Play", "Play"]) {
+        await tab.choose(mode);
+        const map = await tab.box("#map");
+        const path = [await tab.placeOf(370, 235), await tab.placeOf(530, 235)];
+        await tab.press(path[0]);
+        for (const place of path) {
+          await tab.move(place);
+          assert.deepEqual(await tab.box("#map"), map);
+        }
+
+        await tab.release();
+        if (mode === "Play") await tab.choose("Skip to the score");
+      }
+    });
+  }
+}
