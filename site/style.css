@@ -28,7 +28,8 @@
 .gold { --medal: #ffd23e; }
 
 .league { max-width: 1560px; margin: 0 auto; padding: 12px 20px 40px; }
-.league.held { height: var(--held-height); overflow: clip; }
+/* Clipping its width too would make a phone fit a wide page afresh, which moves the map. */
+.league.held { height: var(--held-height); overflow-y: clip; }
 
 .masthead { display: flex; align-items: center; gap: 10px; }
 .masthead hgroup {

@@ -19,13 +19,13 @@
   text-overflow: ellipsis;
   white-space: pre;
 }
-.tools { display: flex; justify-content: space-between; gap: 8px; }
+.tools { display: flex; flex-wrap: wrap; justify-content: space-between; gap: 8px; }
 
 @media (max-width: 760px) {
   .town-name { font-size: 1.05rem; }
   .tools { width: 100%; }
 }
 
-@media (max-width: 380px) {
+@media (max-width: 420px) {
   .tools button { gap: 2px; padding-inline: 5px; font-size: 0.8rem; }
 }
