@@ -174,6 +174,15 @@ class Tab {
     await this.release();
   }
 
+  wheel(place) {
+    return this.mouse("mouseWheel", place, { deltaX: 0, deltaY: 100 });
+  }
+
+  async key(key, windowsVirtualKeyCode) {
+    await this.send("Input.dispatchKeyEvent", { type: "keyDown", key, windowsVirtualKeyCode });
+    await this.step("Input.dispatchKeyEvent", { type: "keyUp", key, windowsVirtualKeyCode });
+  }
+
   touch(type, ...places) {
     const touchPoints = places.map(([x, y]) => ({ x, y }));
     return this.step("Input.dispatchTouchEvent", { type, touchPoints });
