@@ -28,8 +28,16 @@
 .gold { --medal: #ffd23e; }
 
 .league { max-width: 1560px; margin: 0 auto; padding: 12px 20px 40px; }
-/* Clipping its width too would make a phone fit a wide page afresh, which moves the map. */
-.league.held { height: var(--held-height); overflow-y: clip; }
+
+/* During a drag the page keeps its place and size, with or without its scrollbar, and nothing
+   scrolls it. Clipping its width would make a phone fit a wide page afresh, which moves the map. */
+.league.held {
+  width: var(--held-width);
+  height: var(--held-height);
+  margin-left: var(--held-left);
+  overflow-y: clip;
+}
+html:has(.held) { overflow: hidden; }
 
 .masthead { display: flex; align-items: center; gap: 10px; }
 .masthead hgroup {

@@ -16,6 +16,7 @@ for (const [width, height] of [[1400, 900], [1400, 905], [1280, 820]]) {
     await tab.move(end);
     assert.deepEqual(await tab.box("#map"), map);
     await tab.release();
+    assert.deepEqual(await tab.box("#map"), map);
 
     const cones = await tab.run(() => document.querySelector(".cone-line polyline").getAttribute("points"));
     assert.equal(cones, "370,235 392,235 414,235 436,235 455,235");

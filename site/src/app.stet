@@ -20,8 +20,10 @@ import ./towns { Fixture }
 view Page() {
   <div
     class="league dark"
-    class.held={pen.held_page_height is not none}
-    style.--held-height="{pen.held_page_height else 0.0}px"
+    class.held={pen.held_page is not none}
+    style.--held-left="{pen.held_page?.left else 0.0}px"
+    style.--held-width="{pen.held_page?.width else 0.0}px"
+    style.--held-height="{pen.held_page?.height else 0.0}px"
     on.keydown.escape={
       game.cancel_line()
       tools.cancel()

@@ -11,16 +11,19 @@ const shortest_drag = 8.0
 // A builder taps as well as drags, and a finger that wobbles shouldn't move a junction.
 const shortest_building_drag = 16.0
 
-data Drag { pointer: Int, start: Point, page_height: F64, has_begun: Bool = false }
+pub data PageBox { left: F64, width: F64, height: F64 }
+
+data Drag { pointer: Int, start: Point, page_box: PageBox, has_begun: Bool = false }
 
 var drag: Drag? = none
 
 // Where the last press was, if it never became a drag.
 var tapped: Point? = none
 
-// A new line takes the last one's report away. If the page got shorter it would scroll, and the map
-// would jump under the pointer. So the page keeps its height until the drag is over.
-pub live held_page_height: F64? = @drag?.page_height
+// A new line takes the last one's report away. If the page got shorter it would scroll, and if it
+// lost its scrollbar it would widen. Either would move the map under the pointer, so the page keeps
+// its box until the drag is over.
+pub live held_page: PageBox? = @drag?.page_box
 
 // Where the keyboard is pointing. It only appears once a key has been used.
 pub var cursor: Point? = none
@@ -28,12 +31,20 @@ pub var cursor: Point? = none
 const cursor_home = Point(400, 240)
 const cursor_step = 20
 
+fn measure_page() -> PageBox {
+  (some(whole), some(body)) = (page.rect(".league"), page.rect("body")) else {
+    panic("the map is on the page")
+  }
+
+  PageBox { left: whole.x - body.x, width: whole.width, height: whole.height }
+}
+
 // A second finger is ignored, or the line would leap over to it.
 pub fn press(pointer: Int, at: Point) {
   if @drag is some(held) and held.pointer != pointer { return }
-  whole_page = page.rect(".league") else panic("the map is on the page")
+  page_box = measure_page()
   put_down()
-  @drag = Drag { pointer, start: at, page_height: whole_page.height }
+  @drag = Drag { pointer, start: at, page_box }
 }
 
 pub fn move(pointer: Int, to: Point) {
