@@ -110,3 +110,13 @@ for (const [width, height] of [[320, 640], [390, 800], [844, 390]]) {
     });
   }
 }
+
+// Each browser has its own limit on a tap's slip, which may be less than the page's.
+test("a tap opens a junction even if the browser sends no click for it", async (t) => {
+  const tab = await openBuilder(t, 390, 800);
+  await tab.run(() => addEventListener("touchend", (event) => event.preventDefault()));
+  await tab.press(await tab.placeOf(450, 110));
+  await tab.release();
+  await tab.waitFor("dialog[open]");
+  assert.deepEqual(await tab.texts("dialog h2"), ["Junction 2"]);
+});

@@ -63,3 +63,77 @@ test "a tap that slips on a junction opens it, and doesn't move it" {
   expect tab.texts(css("dialog h2")) == ["Junction 2"]
   expect (tab.value("West to east"), tab.value("North to south")) == ("450", "110")
 }
+
+// Each of these is just 12 pixels from where the finger landed, and together they go much further.
+const widest_slips = [
+  (0.0, 12.0), (-9.6, 7.2), (-12.0, 0.0), (0.0, -12.0), (7.2, -9.6), (12.0, 0.0),
+]
+
+type Line = scored | from_link | half_drawn
+
+test "no tap changes any line, at any size of map, in the ring or out of it" {
+  set_time_limit(240s)
+  (width, height) = each((320, 640), (667, 375), (1366, 1024))
+  tab = open_on_touch_screen("Little Braess", width, height)
+  for line in Line.all {
+    match line {
+      :scored => play_by_finger(tab, (370.0, 240.0), (480.0, 240.0))
+      :from_link => {
+        tab.visit("/?town=little_braess&line=440.240-460.240-480.240")
+        tab.click("Skip to the score")
+      }
+      :half_drawn => {
+        tab.press_in(map(), "enter")
+        for key in ["right", "down"] { tab.press(key) }
+      }
+    }
+
+    before = (cones(tab), headline(tab), tab.address())
+    for spot in [(200.0, 100.0), (500.0, 260.0)] {
+      touch(tab, spot, widest_slips)
+      expect (line, (cones(tab), headline(tab), tab.address())) == (line, before)
+    }
+  }
+}
+
+test "a finger that gets more than 12 pixels away is dragging, even if it comes back" {
+  set_time_limit(240s)
+  (width, height) = each((320, 640), (1366, 1024))
+  tab = open_on_touch_screen("Little Braess", width, height)
+  for (x, slips) in [
+    (100, [(0.0, 12.5)]),
+    (200, [(-12.5, 0.0)]),
+    (300, [(9.0, -9.0), (0.0, 0.0)]),
+  ] {
+    touch(tab, (F64(x), 60.0), slips)
+    expect cones(tab)[0] == "{x},60"
+  }
+}
+
+test "in Build, a tap that slips does what a still one does, with any tool" {
+  set_time_limit(240s)
+  (width, height) = each((320, 640), (1366, 1024))
+  tab = open_on_touch_screen("My town", width, height)
+  tab.tap("Build")
+  touch(tab, (450.0, 110.0), widest_slips)
+  expect tab.texts(css("dialog h2")) == ["Junction 2"]
+  tab.tap("Cancel")
+
+  tab.tap("Street")
+  touch(tab, (450.0, 110.0), widest_slips)
+  expect player.detail(tab) == "Now pick the junction to join to junction 2."
+  expect tab.is_disabled("Undo")
+
+  tab.tap("Junction")
+  touch(tab, (100.0, 100.0), widest_slips)
+  tab.tap("Junction 5")
+  expect (tab.value("West to east"), tab.value("North to south")) == ("100", "100")
+}
+
+test "a mouse starts a line after 8 of the map's units, however few pixels that is" {
+  tab = open_on_touch_screen("Little Braess", 667, 375)
+  player.draw(tab, [(100.0, 60.0), (107.0, 60.0)])
+  expect tab.count(css(".cone-line")) == 0
+  player.draw(tab, [(100.0, 60.0), (108.0, 60.0)])
+  expect cones(tab) == ["100,60", "108,60"]
+}
