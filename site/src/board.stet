@@ -83,8 +83,8 @@ view Layers() {
     tabindex="0"
     on.keydown={press_key(event)}
     on.blur={pen.put_down()}
-    on.pointerdown={if event.button == 0 { pen.press(event.id, point_under(event)) }}
-    on.pointermove={pen.move(event.id, point_under(event))}
+    on.pointerdown={if event.button == 0 { pen.press(event, point_under(event)) }}
+    on.pointermove={pen.move(event, point_under(event))}
     on.pointerup={pen.release(event.id)}
     on.pointerleave={pen.hover(none)}
     on.pointercancel={pen.interrupt(event.id)}

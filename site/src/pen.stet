@@ -8,12 +8,31 @@ import ./tools
 // A press only starts a line once it has moved this far, so a stray click doesn't wipe the score.
 const shortest_drag = 8.0
 
-// A builder taps as well as drags, and a finger that wobbles shouldn't move a junction.
+// A builder taps as well as drags, and a pointer that wobbles shouldn't move a junction.
 const shortest_building_drag = 16.0
+
+// Those are in the map's units, but a finger slips as far on a small map as on a large one. So it
+// also has to move more than 12 pixels on the screen. The hundredth is for the browser's rounding.
+const widest_slip = 12.01
 
 pub data PageBox { left: F64, width: F64, height: F64 }
 
-data Drag { pointer: Int, start: Point, page_box: PageBox, has_begun: Bool = false }
+// `landing` is where a finger or a stylus came down, in the window's pixels. A mouse has none.
+data Drag {
+  pointer: Int,
+  start: Point,
+  landing: (F64, F64)?,
+  page_box: PageBox,
+  has_begun: Bool = false,
+}
+
+fn Drag.is_still_a_tap(self, event: PointerEvent, at: Point) -> Bool {
+  if @landing is some((x, y)) and (event.client_x - x).hypot(event.client_y - y) <= widest_slip {
+    return true
+  }
+
+  @start.distance_to(at) < if game.is_building { shortest_building_drag } else { shortest_drag }
+}
 
 var drag: Drag? = none
 
@@ -40,19 +59,22 @@ fn measure_page() -> PageBox {
 }
 
 // A second finger is ignored, or the line would leap over to it.
-pub fn press(pointer: Int, at: Point) {
-  if @drag is some(held) and held.pointer != pointer { return }
+pub fn press(event: PointerEvent, at: Point) {
+  if @drag is some(held) and held.pointer != event.id { return }
   page_box = measure_page()
-  put_down()
-  @drag = Drag { pointer, start: at, page_box }
+  landing = if event.touch or event.pen { some((event.client_x, event.client_y)) } else { none }
+
+  // A tap leaves even a line that the keyboard has half drawn.
+  if landing is none or game.is_building { put_down() }
+  @drag = Drag { pointer: event.id, start: at, landing, page_box }
 }
 
-pub fn move(pointer: Int, to: Point) {
-  held = @drag else return hover(to)
-  if held.pointer != pointer { return }
+pub fn move(event: PointerEvent, to: Point) {
+  held = copy @drag else return hover(to)
+  if held.pointer != event.id { return }
   if not held.has_begun {
-    shortest = if game.is_building { shortest_building_drag } else { shortest_drag }
-    if held.start.distance_to(to) < shortest { return }
+    if held.is_still_a_tap(event, to) { return }
+    put_down()
     if game.is_building { tools.grab(held.start) } else { game.start_line(held.start) }
     @drag = Drag { ..held, has_begun: true }
   }
@@ -67,12 +89,21 @@ pub fn hover(spot: Point?) {
 pub fn release(pointer: Int) {
   held = @drag else return
   if held.pointer != pointer { return }
-  if not held.has_begun { @tapped = held.start }
   @drag = none
+  if not held.has_begun { return wait_for_click(held.start) }
   if game.is_building { tools.let_go() } else { game.finish_line() }
 }
 
 // A tap waits for its click. If it opened a form any sooner, a finger's click would land on that.
+// A browser may send none for a tap that slipped, so the wait is short.
+action wait_for_click(at: Point) {
+  restart if running
+
+  @tapped = at
+  await sleep(200ms)
+  click()
+}
+
 pub fn click() {
   if @tapped.take() is some(at) and game.is_building { tools.tap(at) }
 }
