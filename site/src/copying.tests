@@ -1,9 +1,13 @@
 // These follow "Copy to My town" through the page.
-import test_tabs { BrowserTab, css }
+import json
+import test_tabs { BrowserTab, css, open_tab }
 import ./blueprint { copy_of, line }
 import ./challenge { Challenge }
+import ./edits { Edit }
 import ./geometry { Point }
+import ./limits { crew }
 import ./player { best_of_112, cones, headline, my_best, no_best, play_out, town_name }
+import ./town_file { TownFile }
 
 with test_tabs
 
@@ -58,7 +62,75 @@ test "agreeing copies the town, and Undo brings back the old one with its best" 
 }
 
 test "a browser with nothing saved copies the town with no question" {
-  tab = test_tabs.open_tab(hubbub_link())
+  tab = open_tab(hubbub_link())
   tab.click("Copy to My town")
   expect question(tab) == "" and town_name(tab) == "Hubbub" and tab.is_enabled("Undo")
+}
+
+fn edited(change: Edit) -> TownFile {
+  TownFile { town: change.applied_to(copy_of(:little_braess)).sketch }
+}
+
+fn first_town_with(best_line: Str) -> TownFile {
+  TownFile { town: copy_of(:little_braess).sketch, line: best_line }
+}
+
+// Each differs from the first town in just one way.
+fn kinds_of_work() -> List<TownFile> {
+  [
+    first_town_with("440.240-460.240"),
+    edited(:rename("Café & <b>Co")),
+    edited(:add_junction(Point(100, 100))),
+    edited(:remove_street(4)),
+    edited(:change_crew(0, crew(:baker, 15, 0, 3))),
+    edited(:remove_crew(0)),
+    edited(:start_again(copy_of(:hubbub))),
+  ]
+}
+
+type Timing = before_the_press | during_the_question
+
+test "no work is replaced until it's been named and agreed to, whenever another tab saves it" {
+  set_time_limit(240s)
+  (timing, is_heard) = (each(Timing.all), each(true, false))
+  tab = open_tab("/")
+  tab.set_frame_rate(2)
+  for work in kinds_of_work() {
+    earlier = if timing == :before_the_press {
+      first_town_with("")
+    } else {
+      edited(:rename("Ford"))
+    }
+
+    tab.store(:local, "my_town", json.encode(earlier))
+    tab.visit(hubbub_link())
+    if timing == :during_the_question { tab.click("Copy to My town") }
+    tab.store(:local, "my_town", json.encode(work), is_heard: is_heard)
+    tab.click(if timing == :before_the_press { "Copy to My town" } else { "Replace it" })
+    expect question(tab).contains(work.town.name) and tab.address() == hubbub_link()
+    expect tab.stored(:local, "my_town") == json.encode(work)
+
+    tab.click("Replace it")
+    expect question(tab) == "" and town_name(tab) == "Hubbub" and tab.address() == "/"
+  }
+}
+
+test "there's no question if My town is saved just as it first began, with no best" {
+  tab = open_tab(hubbub_link())
+  tab.store(:local, "my_town", json.encode(first_town_with(each("", "20.20-40.20"))))
+  tab.click("Copy to My town")
+  expect question(tab) == "" and town_name(tab) == "Hubbub" and tab.address() == "/"
+}
+
+test "pressing the button twice doesn't answer its question" {
+  tab = open_tab(hubbub_link())
+  tab.store(:local, "my_town", json.encode(edited(:rename("Ford"))))
+  if each(true, false) {
+    tab.double_click("Copy to My town")
+  } else {
+    tab.press_in("Copy to My town", "enter")
+    tab.press("enter")
+  }
+
+  expect tab.stored(:local, "my_town") == json.encode(edited(:rename("Ford")))
 }
