@@ -10,7 +10,7 @@ pub view TownBar() {
     <h2 class="town-name">{game.plan.name}</h2>
     if game.is_building { <Tools/> }
     if game.venue is :challenge(dare) {
-      <button on.click={workshop.make_or_warn(:start_again(dare.town))}>"Copy to My town"</button>
+      <button on.click={workshop.copy_in(dare.town)}>"Copy to My town"</button>
     }
   </div>
 }

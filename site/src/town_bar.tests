@@ -90,6 +90,7 @@ test "Copy to My town is an edit, and undoing it brings back the town and its be
   player.play_out(tab, across_the_zip)
   tab.visit(link())
   tab.click("Copy to My town")
+  tab.click("Replace it")
   expect town_name(tab) == cafe and street_names(tab).size == 8 and my_best(tab) == no_best
   expect tab.address() == "/" and tabs_after_the_league(tab) == ["My town"]
   tab.click("Undo")

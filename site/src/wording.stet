@@ -51,6 +51,16 @@ pub fn new_best(town: Str, minutes_saved: Int) -> Text {
   "Your line in {town} saved {minutes}, and is your new best."
 }
 
+pub fn loss(town_name: Str, best_saving: Int?) -> Text {
+  best = if best_saving is some(minutes) {
+    ", and its best of {minutes.with_noun("minute", "minutes")}"
+  } else {
+    ""
+  }
+
+  "You'd lose your town, {town_name}{best}. Undo only brings it back until you leave or reload the page."
+}
+
 pub table kind(street: Kind) -> Str {
   :avenue   => "Avenue"
   :lane     => "Lane"

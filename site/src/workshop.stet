@@ -1,6 +1,7 @@
 // Keeps My town in the browser, and the edits that can be undone.
 import storage
 import extra/undo
+import widgets/dialog
 import widgets/toasts
 import ./blueprint { Blueprint }
 import ./cone_line { ConeLine }
@@ -83,6 +84,29 @@ pub fn make(change: Edit) {
 // This is for an edit that has no form in which to say why it's refused.
 pub fn make_or_warn(change: Edit) {
   make(change) catch breach { toasts.show(wording.refusal(breach), kind: :warning) }
+}
+
+// Replaces My town with a challenge's, once the player has agreed to lose any work. If another tab
+// changes that work while they're deciding, they're asked again.
+pub action copy_in(newcomer: Blueprint) {
+  skip if running
+
+  var given_up: MyTown? = none
+  look_again()
+  while (@town != first_town.town or @best_saving is not none) and given_up != @mine {
+    given_up = @mine
+    has_agreed = await dialog.confirm(
+      "Replace My town?",
+      detail: wording.loss(@town.sketch.name, @best_saving),
+      accept: "Replace it",
+      decline: "Keep my town",
+      is_destructive: true,
+    )
+    if not has_agreed { return }
+    look_again()
+  }
+
+  make_or_warn(:start_again(newcomer))
 }
 
 pub fn undo_edit() {
