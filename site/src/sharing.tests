@@ -143,3 +143,40 @@ test "a link asks to be matched just when its line gets a score" {
   dare = if tab.is_visible("Skip to the score") { " Can you match it, or beat it?" } else { "" }
   expect player.notices(tab) == ["This line came with your link.{dare}"] and tab.address() == link
 }
+
+const not_kept =
+  "This medal isn't kept, because the line came from a link. Drawing it yourself would count."
+
+fn open_line(town: Fixture, corners: [Point]) -> BrowserTab {
+  tab = open_tab("/?town={town.name}&line={ConeLine.through(corners).code()}")
+  tab.set_frame_rate(2)
+  tab
+}
+
+test "a link's gold says why it isn't kept, even when it's lengthened, until it's drawn afresh" {
+  set_time_limit(120s)
+  tab = open_line(:twin_bridges, [Point(540, 215), Point(660, 215)])
+  tab.click("Skip to the score")
+  expect headline(tab) == "It helped! The town saves 138 minutes a night."
+  expect tab.is_visible(not_kept)
+
+  player.draw(tab, [(660.0, 215.0), (680.0, 215.0)])
+  wait(1m)
+  expect tab.is_visible(not_kept) and tab.texts(css(".standing")) == ["0 of 6 golds"]
+
+  tab.click("Clear")
+  player.play_out(tab, [(540.0, 215.0), (660.0, 215.0)])
+  expect not tab.is_visible(not_kept) and tab.texts(css(".standing")) == ["1 of 6 golds"]
+}
+
+test "a link's bronze isn't kept, but the gold that it's carried on to is" {
+  set_time_limit(120s)
+  tab = open_line(:hubbub, [Point(90, 365), Point(240, 365)])
+  tab.click("Skip to the score")
+  expect headline(tab) == "It helped! The town saves 40 minutes a night."
+  expect tab.count(css(".earned.bronze")) == 1 and tab.is_visible(not_kept)
+
+  player.play_out(tab, [(240.0, 365.0), (440.0, 365.0)])
+  expect headline(tab) == "It helped! The town saves 81 minutes a night."
+  expect not tab.is_visible(not_kept) and tab.texts(css(".standing")) == ["1 of 6 golds"]
+}
