@@ -180,3 +180,40 @@ test "a link's bronze isn't kept, but the gold that it's carried on to is" {
   expect headline(tab) == "It helped! The town saves 81 minutes a night."
   expect not tab.is_visible(not_kept) and tab.texts(css(".standing")) == ["1 of 6 golds"]
 }
+
+type Deed = watch | skip | lengthen | take_back | cross_a_street | draw_afresh | reload
+
+fn carry_out(tab: BrowserTab, deed: Deed) {
+  keys = match deed {
+    :watch => return wait(15s)
+    :skip => return if tab.is_visible("Skip to the score") { tab.click("Skip to the score") }
+    :reload => return tab.reload()
+    :lengthen => "enter left enter"
+    :take_back => "enter left escape right"
+    :cross_a_street => "enter {"up ".repeat(7)}enter"
+    :draw_afresh => "{"right ".repeat(5)}enter {"left ".repeat(5)}enter"
+  }
+
+  for key in keys.split(' ') { tab.press_in(player.map(), key) }
+}
+
+test "whatever's done with a link's line, a medal on show is either kept or said not to be" {
+  set_time_limit(120s)
+  tab = open_line(:little_braess, [Point(480, 240), Point(400, 240)])
+  for deed in [each(Deed.all), each(Deed.all), Deed.skip] {
+    carry_out(tab, deed)
+    is_on_show = tab.count(css(".earned")) > 0
+    is_kept = tab.count(css("[role=tab] [role=img].medal")) > 0
+    expect tab.is_visible(not_kept) == (is_on_show and not is_kept)
+  }
+}
+
+test "a link's silver is said not to be kept, and a line with no medal needs no such words" {
+  silver = open_line(:twin_bridges, [Point(260, 300), Point(360, 300)])
+  silver.click("Skip to the score")
+  expect silver.count(css(".earned.silver")) == 1 and silver.is_visible(not_kept)
+
+  own_goal = open_line(:hubbub, [Point(120, 120), Point(220, 220)])
+  own_goal.click("Skip to the score")
+  expect headline(own_goal).starts_with("Own goal.") and not own_goal.is_visible(not_kept)
+}
