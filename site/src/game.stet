@@ -107,6 +107,8 @@ pub live medal: Medal? = if @gold is some(goal) {
   none
 }
 
+pub live is_medal_withheld = @is_shared and @medal is not none
+
 // What the line on the map would ask of a friend. The league's lines are shared instead.
 pub live challenge_on_offer: Challenge? = match (@venue, @play) {
   (:my_town, :playing(go)) if @minutes_saved > 0 => Challenge.of(workshop.town, go.line)

@@ -30,6 +30,7 @@ p { margin: 0; }
 .medals small { display: block; color: var(--same); font-size: 0.72rem; white-space: nowrap; }
 .medals .earned { background: var(--medal); color: var(--ink); }
 .medals .earned small { color: inherit; }
+.withheld { font-size: 0.85rem; line-height: 1.3; text-align: center; }
 
 @media (prefers-reduced-motion: no-preference) {
   .pending { animation: pulse 0.9s ease-in-out infinite; }

@@ -18,6 +18,11 @@ pub view Scoreboard() {
     </div>
     <Tally/>
     if game.gold is some(gold) { <Medals gold_minutes={gold.minutes}/> } else { <MyBest/> }
+    if game.is_medal_withheld {
+      <p class="withheld" role="status">
+        "This medal isn't kept, because the line came from a link. Drawing it yourself would count."
+      </p>
+    }
   </section>
 }
 
