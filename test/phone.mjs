@@ -50,12 +50,16 @@ const screens = {
     await tab.choose("Skip to the score");
   },
   "Build": choosing("Build"),
-  "a challenge": async (tab) => {
-    const town = JSON.parse(await tab.run(() => localStorage.my_town));
-    town.town.name = "W".repeat(20);
-    await tab.visit(`/?challenge=${Buffer.from(JSON.stringify(town)).toString("base64url")}`);
+  "a junction's form": choosing("2"),
+  "a challenge with the widest name": async (tab) => {
+    const town = await tab.run(() => {
+      localStorage.my_town = localStorage.my_town.replace("Little Braess", "W".repeat(20));
+      return localStorage.my_town;
+    });
+    await tab.visit(`/?challenge=${Buffer.from(town).toString("base64url")}`);
     await tab.waitFor(".town-bar");
   },
+  "the question before copying it": choosing("Copy to My town"),
 };
 
 // These are every other width that a phone might have, and then each side of a change of layout.
@@ -63,11 +67,11 @@ const widths = [320, ...Array.from({ length: 60 }, (_, step) => 321 + 2 * step)]
 widths.push(460, 480, 481, 540, 600, 601, 667, 760, 761, 844, 940, 941, 1024);
 
 function whatSticksOut(width) {
-  const cutOff = [...document.querySelectorAll("button")].filter((button) => {
-    const { left, right } = button.getBoundingClientRect();
-    return left < 0 || right > width || button.scrollWidth > button.clientWidth;
+  const cutOff = [...document.querySelectorAll("button, dialog, hgroup")].filter((part) => {
+    const { left, right } = part.getBoundingClientRect();
+    return left < 0 || right > width || part.scrollWidth > part.clientWidth;
   });
-  const names = cutOff.map((button) => button.textContent.trim() || button.ariaLabel);
+  const names = cutOff.map((part) => part.ariaLabel ?? part.textContent.trim().slice(0, 15));
   return document.documentElement.scrollWidth > width ? [...names, "the page"] : names;
 }
 
