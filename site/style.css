@@ -111,6 +111,9 @@ html:has(.held) { overflow: hidden; }
   text-transform: uppercase;
 }
 
+/* A question can name a town, whose name may be one long word. */
+dialog p { overflow-wrap: anywhere; }
+
 @media (max-width: 940px) {
   .stadium { grid-template-columns: minmax(0, 1fr); }
 }
@@ -122,4 +125,10 @@ html:has(.held) { overflow: hidden; }
   .masthead img { width: 32px; }
   .masthead h1 { font-size: 1.25rem; }
   .masthead hgroup p { display: none; }
+}
+
+@media (max-width: 372px) {
+  .masthead { gap: 4px; }
+  .masthead h1 { font-size: 1rem; }
+  .standing { padding-inline: 6px; font-size: 0.8rem; }
 }
