@@ -20,7 +20,7 @@ friend" copies a link that carries the town.
 
     stet run --watch                  # serves the page, and needs Node 22.15 or later
     stet prove --thorough
-    stet test --thorough --scripts    # needs Chromium
+    stet test --thorough --scripts    # needs Chromium, on the PATH
     stet release                      # writes the site to site/dist
 
 It's written in Stet, whose pages are experimental. It has only been tried in Chromium.
@@ -82,11 +82,13 @@ These are only tested.
 - That the page carries on the line that's on the map, plays the whole of it, and brings the old one
   back on Escape. That the signs are drawn over the cones, and that the ring is wider than a sign.
 - That each street is drawn between its own junctions, and meets no other away from its ends.
-- That the map keeps still during a drag, in five sizes of window, and that no medal moves it. Those
-  windows have no touch screen, and no scrollbar that takes up room. With either, the map can move,
-  as REVIEWS.md reports.
-- That the map fits a wide window, and that a phone's street names are large enough and clear of the
-  signs, in the test browser's font.
+- That the map keeps still during a drag, with and without a touch screen or a scrollbar that takes up
+  room, and that no medal, wheel or key moves it.
+- That the map fits a wide window, that every button fits from 320 wide up, and that a phone's street
+  names are large enough and clear of the signs, all in the test browser's font.
+- That a finger's tap changes no line, and where a tap ends and a drag begins.
+- That "Copy to My town" asks before it replaces any work, even another tab's.
+- That a medal on show in the league is either kept, or said to have come from a link.
 - That moving on skips to the old line's score and enters it for its own town, and that the link then
   leaves the address.
 - That each edit makes the change that was asked for, that a refusal gives the right reason, and that
@@ -120,7 +122,8 @@ These must always hold.
 
 - A line that you finished drawing earns the same, in the same town, whether you watch, skip or move on.
 - No score is kept until nobody wants to change route.
-- The map never moves under your finger during a drag.
+- The map never moves or changes size during a drag, with or without a touch screen or a scrollbar.
+- A tap never changes the line on the map.
 
 **A finished line counts, even if you move on before its score.** If you start another line, press
 Clear or Build, or go to another town while the drivers are switching, they settle unseen. The score is entered
@@ -131,7 +134,15 @@ one from a link win nothing. Reloading or closing the page before the score may 
 **The whole map fits any window that's wider than it's tall,** down to 667 by 375, once you've
 scrolled past the heading. Where it has to shrink for that, it leaves at least 80 pixels beside it,
 where a swipe scrolls. Street names are at least 9 pixels on the screen at 390 by 800 and at 844 by
-390, and no sign hides one.
+390, and no sign hides one. From 320 wide up, every button fits, and the page doesn't scroll sideways.
+
+**A finger that never gets more than 12 pixels from where it landed is a tap,** at any size of map.
+A drag begins where the finger landed. Any pointer also has to move 8 on the map to start a line, or
+16 in Build, and that's all that a mouse needs.
+
+**A medal that a link's line shows isn't kept, and the page says so,** whether or not you've
+lengthened the line. The words are under the medals for as long as that result is, and say that
+drawing the line yourself would count.
 
 **A link is forgotten once you move on.** It stays in the address while its line is on the map. When
 you start a line, press Clear or Hint, or go to another town, `town` and `line` leave the address,
@@ -143,6 +154,21 @@ match it.
 
 **Every street is named** in "You closed", in each switch and in the match report. Only the "Closing…"
 of a drag, and lists of people, are cut short.
+
+**These limits are meant.**
+
+- There's no Redo, so an edit that you undo is gone, with any best that you won on it.
+- Escape takes nothing back once you let go.
+- Any way of leaving a challenge ends it, even an arrow key on its tab.
+- A save that can't be read gives way silently.
+- If the browser won't copy a link, the link isn't shown.
+- A built town's signs and names may overlap things.
+
+The owner didn't say, so these were decided here.
+
+- A stylus taps as a finger does. A tap leaves even a line that the keyboard has half drawn, which a
+  mouse's click drops.
+- The page can't be scrolled while the map is pressed, and its scrollbar is hidden meanwhile.
 
 ## Carrying on a line
 
@@ -181,6 +207,7 @@ These must always hold.
 - Outside the league, a best or a gold is what its line really saves in that town as it now stands.
 - No edit, link or saved town crashes the page, or gets a town played that breaks a limit.
 - Building and challenges never change the league's towns, medals or best lines.
+- A challenge never replaces a town that you've worked on unless you agree.
 
 **My town** is one town, which the browser keeps. It begins as a copy of Little Braess, with straight
 streets. Pressing Build counts as moving on from a line. Undo takes back each edit since the page
@@ -205,9 +232,13 @@ renaming drops that best, and undoing the edit brings it back.
 **"Challenge a friend"** takes the place of "Share this line" outside the league, once the line on the
 map has scored a saving. Its link opens the town under a Challenge tab, with no cones. Gold is what the
 link's line saves there, Hint names that line's streets, and nothing won is kept. The link and the tab
-stay until you go to another town. "Copy to My town" is an edit that you can undo. If the link can't be
-read, its town breaks a limit or is unfinished, or its line saves nothing, Little Braess opens with a
-warning, and the link leaves the address. "Next town" is only offered in the league.
+stay until you go to another town. If the link can't be read, its town breaks a limit or is unfinished,
+or its line saves nothing, Little Braess opens with a warning, and the link leaves the address. "Next
+town" is only offered in the league.
+
+**"Copy to My town" asks first,** and names the town that you'd lose. Declining, or Escape, changes
+nothing, and leaves you in the challenge with your line. Agreeing makes an edit that you can undo. It
+doesn't ask if My town is just as it first began, with no best.
 
 The owner didn't say, so these were decided here.
 
@@ -219,8 +250,8 @@ The owner didn't say, so these were decided here.
   Undoing a renaming keeps a better line that you've drawn since.
 - If another tab edits My town, this one shows that, closes any form, and has nothing left to undo.
   Unless that was a renaming, a line that's in play here is dropped unscored.
+- If another tab changes My town or its best while "Copy to My town" is asking, agreeing asks again.
 - A saved town that can't be read, or breaks a limit, gives way to the copy of Little Braess.
-- Signs may overlap each other, a street's name or a building, in a built town.
 
 ## The code
 
@@ -229,6 +260,9 @@ site/src/proofs. towns.stet has the maps, and town_file.stet the form in which a
 and sent. game.stet, pen.stet and season.stet hold the state of play, workshop.stet, tools.stet and
 forms.stet that of building, and app.stet puts the views together.
 The moving cars only illustrate the traffic, and decide nothing.
+
+The scripts in test/ drive the built site in Chromium, for what a page test's browser leaves out: a
+scrollbar that takes up room, and a phone's way of fitting a page to its screen.
 
 The page uses Stet's look, icons, tabs, dialog, menu, tooltips, toasts, undo and data table. It leaves
 out these parts that might seem to fit:
