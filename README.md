@@ -163,6 +163,7 @@ of a drag, and lists of people, are cut short.
 - A save that can't be read gives way silently.
 - If the browser won't copy a link, the link isn't shown.
 - A built town's signs and names may overlap things.
+- If another tab's edit drops your drag, that drag is over, so the map may then move under your finger.
 
 The owner didn't say, so these were decided here.
 
