@@ -36,11 +36,9 @@ fn set_scene(tab: BrowserTab, scene: Scene) {
   if scene == :scored { tab.click("Skip to the score") }
 }
 
-// A phone's map is on its side.
 fn point_in_town(tab: BrowserTab, spot: (F64, F64)) {
-  (x, y) = spot
-  box = tab.bounding_box(map())
-  if box.height > box.width { tab.point_at(map(), 600.0 - y, x) } else { tab.point_at(map(), x, y) }
+  (x, y) = player.on_map(tab, spot)
+  tab.point_at(map(), x, y)
 }
 
 // This closes nothing at first, then The Zip, and in the end it strands everyone.

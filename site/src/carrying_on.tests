@@ -99,23 +99,18 @@ test "Enter carries on from the cursor" {
   expect cones(tab) == ["580,240"]
 }
 
-// A phone's map is on its side.
-fn swipe(tab: BrowserTab, from: (F64, F64), to: (F64, F64)) {
-  tab.finger_down(map(), 600.0 - from.1, from.0)
-  tab.finger_move(map(), 600.0 - to.1, to.0)
-  tab.finger_up()
-  wait(15s)
-}
-
 test "a line that's carried on by touch becomes My town's best, and a challenge" {
   set_time_limit(120s)
   tab = player.open_builder()
   tab.resize(390, 800)
   player.start_again(tab, "Copy of Hubbub")
   tab.click("Play")
-  swipe(tab, (90.0, 365.0), (240.0, 365.0))
+  expect player.is_turned(tab)
+  player.swipe(tab, (90.0, 365.0), (240.0, 365.0))
+  wait(15s)
   expect my_best(tab) == "My best saves 40 minutes"
-  swipe(tab, (240.0, 365.0), (440.0, 365.0))
+  player.swipe(tab, (240.0, 365.0), (440.0, 365.0))
+  wait(15s)
   expect my_best(tab) == "My best saves 81 minutes"
 
   friend = open_tab(copied_link(tab, "Challenge a friend"), browser: "phone")

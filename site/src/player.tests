@@ -42,6 +42,26 @@ pub fn play_out(tab: BrowserTab, points: [(F64, F64)]) {
   tab.click("Skip to the score")
 }
 
+pub fn is_turned(tab: BrowserTab) -> Bool {
+  box = tab.bounding_box(map())
+  box.height > box.width
+}
+
+// A point of the town in the map's own coordinates, which differ when a phone has it on its side.
+pub fn on_map(tab: BrowserTab, spot: (F64, F64)) -> (F64, F64) {
+  if is_turned(tab) { (600.0 - spot.1, spot.0) } else { spot }
+}
+
+// Drags a finger from one point of the town to another, and expects the map to keep still under it.
+pub fn swipe(tab: BrowserTab, from: (F64, F64), to: (F64, F64)) {
+  (start, end) = (on_map(tab, from), on_map(tab, to))
+  tab.finger_down(map(), start.0, start.1)
+  box = tab.bounding_box(map())
+  tab.finger_move(map(), end.0, end.1)
+  expect tab.bounding_box(map()) == box
+  tab.finger_up()
+}
+
 // Saves a gold for just these towns, as another tab might.
 pub fn save_golds(tab: BrowserTab, towns: [Fixture]) {
   won = towns.map(fixture => `"` + fixture.name + `":{"minutes_saved":200,"line":""}`)

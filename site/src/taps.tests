@@ -6,22 +6,14 @@ with test_tabs
 
 fn saves(minutes: Int) -> Text { "It helped! The town saves {minutes} minutes a night." }
 
-// A point of the town in the map's own coordinates, which differ when it's on its side.
-fn on_map(tab: BrowserTab, spot: (F64, F64)) -> (F64, F64) {
-  if tab.count(css("#map.turned")) == 1 { (600.0 - spot.1, spot.0) } else { spot }
-}
-
 fn play_by_finger(tab: BrowserTab, from: (F64, F64), to: (F64, F64)) {
-  (start, end) = (on_map(tab, from), on_map(tab, to))
-  tab.finger_down(map(), start.0, start.1)
-  tab.finger_move(map(), end.0, end.1)
-  tab.finger_up()
+  player.swipe(tab, from, to)
   tab.click("Skip to the score")
 }
 
 // The finger lands on a point of the town. Each slip is from there, in pixels right and down.
-fn touch(tab: BrowserTab, spot: (F64, F64), slips: [(F64, F64)]) {
-  (x, y) = on_map(tab, spot)
+fn land_and_slip(tab: BrowserTab, spot: (F64, F64), slips: [(F64, F64)]) {
+  (x, y) = player.on_map(tab, spot)
   box = tab.bounding_box(map())
   pixel = 900.0 / max(box.width, box.height)
   tab.finger_down(map(), x, y)
@@ -37,7 +29,7 @@ test "a tap that slips leaves the line and its result" {
   play_by_finger(tab, (370.0, 235.0), (530.0, 235.0))
   laid = cones(tab)
   for slip in [5.0, 11.0] {
-    touch(tab, (200.0, 500.0), [(0.0, slip)])
+    land_and_slip(tab, (200.0, 500.0), [(0.0, slip)])
     expect cones(tab) == laid and laid.size == 9 and headline(tab) == saves(112)
   }
 }
@@ -45,21 +37,21 @@ test "a tap that slips leaves the line and its result" {
 test "a finger's drag begins where it landed" {
   tab = open_on_touch_screen("Little Braess", 390, 800)
   play_by_finger(tab, (370.0, 235.0), (530.0, 235.0))
-  touch(tab, (200.0, 500.0), [(0.0, 20.0)])
+  land_and_slip(tab, (200.0, 500.0), [(0.0, 20.0)])
   expect cones(tab) == ["200,500", "222,500", "233,500"]
 }
 
 test "a tap that slips inside the ring lays no cones" {
   tab = open_on_touch_screen("Great Snarl", 390, 800)
   play_by_finger(tab, (70.0, 215.0), (105.0, 258.0))
-  touch(tab, (115.0, 293.0), [(0.0, 5.0)])
+  land_and_slip(tab, (115.0, 293.0), [(0.0, 5.0)])
   expect cones(tab).size == 4 and headline(tab) == saves(52)
 }
 
 test "a tap that slips on a junction opens it, and doesn't move it" {
   tab = open_on_touch_screen("My town", 390, 800)
   tab.tap("Build")
-  touch(tab, (450.0, 110.0), [(0.0, 11.0)])
+  land_and_slip(tab, (450.0, 110.0), [(0.0, 11.0)])
   expect tab.texts(css("dialog h2")) == ["Junction 2"]
   expect (tab.value("West to east"), tab.value("North to south")) == ("450", "110")
 }
@@ -90,7 +82,7 @@ test "no tap changes any line, at any size of map, in the ring or out of it" {
 
     before = (cones(tab), headline(tab), tab.address())
     for spot in [(200.0, 100.0), (500.0, 260.0)] {
-      touch(tab, spot, widest_slips)
+      land_and_slip(tab, spot, widest_slips)
       expect (line, (cones(tab), headline(tab), tab.address())) == (line, before)
     }
   }
@@ -105,7 +97,7 @@ test "a finger that gets more than 12 pixels away is dragging, even if it comes 
     (200, [(-12.5, 0.0)]),
     (300, [(9.0, -9.0), (0.0, 0.0)]),
   ] {
-    touch(tab, (F64(x), 60.0), slips)
+    land_and_slip(tab, (F64(x), 60.0), slips)
     expect cones(tab)[0] == "{x},60"
   }
 }
@@ -115,17 +107,17 @@ test "in Build, a tap that slips does what a still one does, with any tool" {
   (width, height) = each((320, 640), (1366, 1024))
   tab = open_on_touch_screen("My town", width, height)
   tab.tap("Build")
-  touch(tab, (450.0, 110.0), widest_slips)
+  land_and_slip(tab, (450.0, 110.0), widest_slips)
   expect tab.texts(css("dialog h2")) == ["Junction 2"]
   tab.tap("Cancel")
 
   tab.tap("Street")
-  touch(tab, (450.0, 110.0), widest_slips)
+  land_and_slip(tab, (450.0, 110.0), widest_slips)
   expect player.detail(tab) == "Now pick the junction to join to junction 2."
   expect tab.is_disabled("Undo")
 
   tab.tap("Junction")
-  touch(tab, (100.0, 100.0), widest_slips)
+  land_and_slip(tab, (100.0, 100.0), widest_slips)
   tab.tap("Junction 5")
   expect (tab.value("West to east"), tab.value("North to south")) == ("100", "100")
 }

@@ -87,14 +87,9 @@ test "a street that's half made is forgotten when its town goes" {
   expect tab.count(css(".survey .ring")) == 0
 }
 
-// A phone's map is on its side. The finger slips a little, as one does.
+// With nowhere to go `to`, this is a tap, in which the finger slips a little, as one does.
 fn touch(tab: BrowserTab, from: (F64, F64), to: (F64, F64)? = none) {
-  (x, y) = to else (from.0 + 6.0, from.1 + 6.0)
-  tab.finger_down(map(), 600.0 - from.1, from.0)
-  box = tab.bounding_box(map())
-  tab.finger_move(map(), 600.0 - y, x)
-  expect tab.bounding_box(map()) == box
-  tab.finger_up()
+  player.swipe(tab, from, to else (from.0 + 6.0, from.1 + 6.0))
   wait(1s)
 }
 
@@ -103,6 +98,7 @@ test "a town can be built by touch on a phone" {
   tab = open_builder()
   tab.resize(390, 800)
   start_again(tab, "Empty map")
+  expect player.is_turned(tab)
   tab.tap("Junction")
   for spot in [(100.0, 300.0), (450.0, 100.0), (700.0, 300.0)] { touch(tab, spot) }
   tab.tap("Street")
