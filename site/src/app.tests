@@ -1,6 +1,6 @@
 import test_tabs { css, open_tab, wait }
 import ./challenge { largest_challenge, old_bridge_challenge }
-import ./player
+import ./player { open_link }
 
 with test_tabs
 
@@ -37,23 +37,20 @@ test "there's a car for each driver, which moves until it's paused" {
 
 test "random steps don't break the page" {
   set_time_limit(120s)
-  tab = open_tab("/?town=hubbub&line=160.420-175.410-190.400-170.410-155.425-140.440")
-  tab.set_frame_rate(2)
+  tab = open_link("/?town=hubbub&line=160.420-175.410-190.400-170.410-155.425-140.440")
   tab.run_random_steps(60)
 }
 
 test "random steps in the builder or a challenge don't break the page" {
   set_time_limit(240s)
-  tab = open_tab("/?challenge={old_bridge_challenge().code()}")
-  tab.set_frame_rate(2)
+  tab = open_link("/?challenge={old_bridge_challenge().code()}")
   if each(false, true) { tab.click("Copy to My town") }
   tab.run_random_steps(40)
 }
 
 test "the largest town can be sent in a link, played, copied, edited and saved" {
   set_time_limit(240s)
-  tab = open_tab("/?challenge={largest_challenge().code()}")
-  tab.set_frame_rate(2)
+  tab = open_link("/?challenge={largest_challenge().code()}")
   expect tab.count(css(".road")) == 24 and tab.count(css(".car")) == 32
   tab.click("Hint")
   tab.click("Copy to My town")

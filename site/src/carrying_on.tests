@@ -2,12 +2,11 @@
 import test_tabs { BrowserTab, css, open_tab, wait }
 import ./challenge { largest_challenge }
 import ./player {
-  across_the_zip, cones, copied_link, detail, headline, map, my_best, open_town, play_out,
+  across_the_zip, cones, copied_link, detail, headline, map, my_best, open_link, open_town,
+  play_out, saves,
 }
 
 with test_tabs
-
-fn saves(minutes: Int) -> Text { "It helped! The town saves {minutes} minutes a night." }
 
 fn shut(tab: BrowserTab) -> List<Text> { tab.texts(css(".signpost.closed .name")) }
 
@@ -113,8 +112,7 @@ test "a line that's carried on by touch becomes My town's best, and a challenge"
   wait(15s)
   expect my_best(tab) == "My best saves 81 minutes"
 
-  friend = open_tab(copied_link(tab, "Challenge a friend"), browser: "phone")
-  friend.set_frame_rate(2)
+  friend = open_link(copied_link(tab, "Challenge a friend"), browser: "phone")
   expect friend.texts(css(".medals .gold")) == ["Gold Save 81 min"]
   play_out(friend, across_the_chute)
   play_out(friend, [(240.0, 365.0), (440.0, 365.0)])
@@ -210,8 +208,7 @@ test "a line counts if it's carried on before its score, whatever becomes of the
 test "a link's line is still the link's after Escape, and wins nothing until it closes more" {
   set_time_limit(120s)
   link = "/?town=hubbub&line=90.365-112.365-134.365-156.365-178.365-200.365-222.365-240.365"
-  tab = open_tab(link)
-  tab.set_frame_rate(2)
+  tab = open_link(link)
   player.drag(tab, [(240.0, 365.0), (440.0, 365.0)])
   tab.press("escape")
   tab.pointer_up()
@@ -242,8 +239,7 @@ test "Escape doesn't bring back a line whose town another tab has changed" {
 
 test "in the largest town, a line is carried on until its cones run out, and no further" {
   set_time_limit(240s)
-  tab = open_tab("/?challenge={largest_challenge().code()}")
-  tab.set_frame_rate(2)
+  tab = open_link("/?challenge={largest_challenge().code()}")
   play_out(tab, [(300.0, 130.0), (330.0, 130.0)])
   play_out(tab, [330.0, 550.0, 330.0, 550.0, 330.0, 550.0].map(x => (x, 130.0)))
   full = cones(tab)

@@ -1,6 +1,6 @@
 import test_tabs { css, open_tab }
 import ./geometry { Point }
-import ./player { detail }
+import ./player { detail, line_link }
 
 with test_tabs
 
@@ -14,7 +14,7 @@ test "the closed streets are all named, before the score and after it, however m
   ]
 
   count = each(1..corners.size)
-  tab = open_tab("/?town=great_snarl&line={ConeLine.through(corners[..count + 1]).code()}")
+  tab = open_tab(line_link(:great_snarl, corners[..count + 1]))
   closed = tab.texts(css(".signpost.closed .name"))
   expect closed.size == count
 

@@ -6,7 +6,10 @@ import ./challenge { Challenge }
 import ./edits { Edit }
 import ./geometry { Point }
 import ./limits { crew }
-import ./player { best_of_112, cones, headline, my_best, no_best, play_out, town_name }
+import ./player {
+  best_of_112, cones, first_town_with, headline, junction, my_best, no_best, open_link, play_out,
+  saves, town_name,
+}
 import ./town_file { TownFile }
 
 with test_tabs
@@ -18,11 +21,6 @@ fn hubbub_link() -> Text {
 }
 
 fn question(tab: BrowserTab) -> Text { tab.texts(css("dialog")).join("") }
-
-fn second_junction(tab: BrowserTab) -> Text {
-  circle = css(":nth-child(2 of .junction)")
-  "{tab.attribute(circle, "cx") else ""}, {tab.attribute(circle, "cy") else ""}"
-}
 
 // Builds a town with a best, draws a line in a challenge, and presses the button.
 fn try_to_copy() -> BrowserTab {
@@ -43,11 +41,11 @@ test "Copy to My town asks first, and declining changes nothing" {
   if each(true, false) { tab.press("escape") } else { tab.click("Keep my town") }
   expect question(tab) == "" and town_name(tab) == "Hubbub" and tab.address() == hubbub_link()
   expect tab.texts(css("[role=tab][aria-selected=true]")) == ["Challenge"]
-  expect cones(tab).size == 8 and headline(tab) == "It helped! The town saves 40 minutes a night."
+  expect cones(tab).size == 8 and headline(tab) == saves(40)
 
   tab.reload()
   player.go_to(tab, "My town")
-  expect second_junction(tab) == "500, 110" and my_best(tab) == best_of_112
+  expect junction(tab, 2) == "500, 110" and my_best(tab) == best_of_112
 }
 
 test "agreeing copies the town, and Undo brings back the old one with its best" {
@@ -57,7 +55,7 @@ test "agreeing copies the town, and Undo brings back the old one with its best" 
   expect town_name(tab) == "Hubbub" and my_best(tab) == no_best and tab.address() == "/"
   expect tab.attribute("Build", "aria-pressed") == "true"
   tab.click("Undo")
-  expect town_name(tab) == "Little Braess" and second_junction(tab) == "500, 110"
+  expect town_name(tab) == "Little Braess" and junction(tab, 2) == "500, 110"
   expect my_best(tab) == best_of_112
 }
 
@@ -69,10 +67,6 @@ test "a browser with nothing saved copies the town with no question" {
 
 fn edited(change: Edit) -> TownFile {
   TownFile { town: change.applied_to(copy_of(:little_braess)).sketch }
-}
-
-fn first_town_with(best_line: Str) -> TownFile {
-  TownFile { town: copy_of(:little_braess).sketch, line: best_line }
 }
 
 // Each differs from the first town in just one way.
@@ -93,8 +87,7 @@ type Timing = before_the_press | during_the_question
 test "no work is replaced until it's been named and agreed to, whenever another tab saves it" {
   set_time_limit(240s)
   (timing, is_heard) = (each(Timing.all), each(true, false))
-  tab = open_tab("/")
-  tab.set_frame_rate(2)
+  tab = open_link("/")
   for work in kinds_of_work() {
     earlier = if timing == :before_the_press {
       first_town_with("")

@@ -1,7 +1,7 @@
 import test_tabs { BrowserTab, css }
 import ./player {
   across_the_zip, best_of_112, car_counts, detail, fill, go_to, headline, my_best, no_best, notices,
-  open_builder, open_street, open_town, signs, start_again, street_names,
+  open_builder, open_street, open_town, saves, signs, start_again, street_names,
 }
 
 with test_tabs
@@ -33,7 +33,7 @@ test "a slower North Avenue drops the best and changes the score, but only in My
   set_minutes(tab, "North Avenue", "22")
   tab.click("Play")
   player.play_out(tab, across_the_zip)
-  expect headline(tab) == "It helped! The town saves 89 minutes a night."
+  expect headline(tab) == saves(89)
   expect tab.texts(css(".total")) == ["560 min in all", "471 min in all"]
   expect car_counts(tab) == "7 cars, 7 cars, 9 cars, 9 cars, 0 cars"
   go_to(tab, "Little Braess")

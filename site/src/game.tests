@@ -1,12 +1,13 @@
 import json
 import test_tabs { BrowserTab, css, wait }
-import ./player { across_the_zip, across_town, detail, go_to, headline, map, notices, open_town }
+import ./player {
+  across_new_bridge, across_old_bridge, across_the_zip, across_town, detail, go_to, headline, map,
+  notices, open_town, saves,
+}
 import ./trophies { Best, Cabinet }
 
 with test_tabs
 
-const across_old_bridge = [(260.0, 300.0), (360.0, 300.0)]
-const across_new_bridge = [(540.0, 215.0), (660.0, 215.0)]
 const on_the_grass = [(30.0, 30.0), (120.0, 30.0)]
 const zip_notice = "Your line in Little Braess saved 112 minutes, and is your new best."
 
@@ -58,7 +59,7 @@ test "a line counts though the next is canceled, and a worse one gets no notice"
   tab.click("My best line")
   tab.click("Skip to the score")
   expect detail(tab).starts_with("You closed New Bridge.")
-  expect headline(tab) == "It helped! The town saves 138 minutes a night."
+  expect headline(tab) == saves(138)
 }
 
 type Ending = watch | skip | drag | space | clear | other_town

@@ -1,6 +1,6 @@
 import test_tabs { css, wait }
 import ./player {
-  across_the_zip, across_town, car_counts, detail, headline, map, open_town, usual_counts,
+  across_the_zip, across_town, car_counts, detail, headline, map, open_town, saves, usual_counts,
 }
 
 with test_tabs
@@ -25,7 +25,7 @@ test "a line shows what it would close, and closes it when it's let go" {
   expect tab.texts(css(".shout")) == ["Bo"]
 
   wait(10s)
-  expect headline(tab) == "It helped! The town saves 112 minutes a night."
+  expect headline(tab) == saves(112)
   expect detail(tab) == "You closed The Zip. After 16 switches, nobody can do better alone."
   expect car_counts(tab) == "8 cars, 8 cars, 8 cars, 8 cars, 0 cars"
   expect tab.texts(css(".signpost .minutes")) == ["9 min", "19 min", "19 min", "9 min", "Shut"]
@@ -60,7 +60,7 @@ test "a click doesn't wipe the score" {
   tab = open_town("Little Braess")
   player.play_out(tab, across_the_zip)
   player.draw(tab, [(30.0, 30.0), (32.0, 31.0)])
-  expect headline(tab) == "It helped! The town saves 112 minutes a night."
+  expect headline(tab) == saves(112)
 }
 
 test "Escape cancels a line, even if the drag goes on" {
@@ -119,7 +119,7 @@ test "a line can be drawn with the keyboard" {
   expect headline(tab) == "Closing The Zip…"
   tab.press("space")
   tab.click("Skip to the score")
-  expect headline(tab) == "It helped! The town saves 112 minutes a night."
+  expect headline(tab) == saves(112)
 }
 
 test "leaving the map drops a line that the keyboard has half drawn" {

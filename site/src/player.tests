@@ -1,13 +1,29 @@
 // The steps that a player takes, for the page tests to share.
 import test_tabs { BrowserTab, css, open_blank_tab, open_tab }
+import ./blueprint { copy_of }
+import ./cone_line { ConeLine }
+import ./geometry { Point }
+import ./town_file { TownFile }
 import ./towns { Fixture }
 
 pub fn map() -> Text { css("#map") }
 
-// The cars' frames are the slow part of a test, so this has few of them.
+// The cars' frames are the slow part of a test.
+fn have_few_frames(tab: BrowserTab) { tab.set_frame_rate(2) }
+
+pub fn open_link(address: Str, browser: Str = "tab") -> BrowserTab {
+  tab = open_tab(address, browser: browser)
+  have_few_frames(tab)
+  tab
+}
+
+// The address that replays the line which is drawn by dragging through these corners.
+pub fn line_link(town: Fixture, corners: [Point]) -> Text {
+  "/?town={town.name}&line={ConeLine.through(corners).code()}"
+}
+
 pub fn open_town(name: Str) -> BrowserTab {
-  tab = open_tab("/")
-  tab.set_frame_rate(2)
+  tab = open_link("/")
   go_to(tab, name)
   tab
 }
@@ -17,7 +33,7 @@ pub fn open_on_touch_screen(name: Str, width: Int, height: Int) -> BrowserTab {
   tab.add_touch_screen()
   tab.resize(width, height)
   tab.visit("/")
-  tab.set_frame_rate(2)
+  have_few_frames(tab)
   go_to(tab, name)
   tab
 }
@@ -68,8 +84,16 @@ pub fn save_golds(tab: BrowserTab, towns: [Fixture]) {
   tab.store(:local, "cabinet", `{"bests":{` + won.join(",") + "}}")
 }
 
+// My town as it first begins, saved with this code for its best line.
+pub fn first_town_with(best_line: Str) -> TownFile {
+  TownFile { town: copy_of(:little_braess).sketch, line: best_line }
+}
+
 pub fn headline(tab: BrowserTab) -> Text { tab.texts(css(".headline")).join("") }
 pub fn detail(tab: BrowserTab) -> Text { tab.texts(css(".detail")).join("") }
+
+// The headline for a line that has helped.
+pub fn saves(minutes: Int) -> Text { "It helped! The town saves {minutes} minutes a night." }
 
 pub fn notices(tab: BrowserTab) -> List<Text> {
   tab.texts(css("[data-kind]")).map(toast => toast.replace(" ×", ""))
@@ -81,6 +105,10 @@ pub fn car_counts(tab: BrowserTab) -> Text { tab.texts(css(".signpost .cars")).j
 pub const across_the_zip = [(370.0, 235.0), (530.0, 235.0)]
 pub const across_town = [(250.0, 30.0), (250.0, 570.0)]
 pub const usual_counts = "16 cars, 0 cars, 0 cars, 16 cars, 16 cars"
+
+// These are in Twin Bridges.
+pub const across_old_bridge = [(260.0, 300.0), (360.0, 300.0)]
+pub const across_new_bridge = [(540.0, 215.0), (660.0, 215.0)]
 
 pub fn my_best(tab: BrowserTab) -> Text { tab.texts(css(".my-best")).join("") }
 pub fn street_names(tab: BrowserTab) -> List<Text> { tab.texts(css(".signpost .name")) }
@@ -104,6 +132,12 @@ pub fn town_name(tab: BrowserTab) -> Text { tab.texts(css(".town-name")).join(""
 pub fn name_town(tab: BrowserTab, name: Str) {
   tab.type("Town's name", name)
   tab.press("enter")
+}
+
+// Where the junction with this number stands, such as "450, 110".
+pub fn junction(tab: BrowserTab, number: Int) -> Text {
+  circle = css(":nth-child({number} of .junction)")
+  "{tab.attribute(circle, "cx") else ""}, {tab.attribute(circle, "cy") else ""}"
 }
 
 pub fn open_street(tab: BrowserTab, name: Str) { tab.click(css(".chip.street", showing: name)) }

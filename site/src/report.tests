@@ -1,5 +1,5 @@
 import test_tabs { css }
-import ./player { across_the_zip, open_town }
+import ./player { across_new_bridge, across_the_zip, open_town, saves }
 
 with test_tabs
 
@@ -17,7 +17,7 @@ test "the report has a row for each group of drivers who fared alike" {
 
 test "those who paid come first" {
   tab = open_town("Twin Bridges")
-  player.play_out(tab, [(540.0, 215.0), (660.0, 215.0)])
+  player.play_out(tab, across_new_bridge)
   expect tab.texts(css(".report tbody tr"))[0]
     == "Quinn, Rosa, Sami, Tess Nurses Now by Long Parade and Old Bridge 21 min 23 min +2 min"
   expect tab.texts(css(".tally li")) == ["16 home sooner", "0 the same", "4 paid for it"]
@@ -29,7 +29,7 @@ test "Great Snarl's gold names all the streets that won it, and all of a detour"
   expect player.headline(tab) == "Closing Tangle Lane, Stage Lane and 2 others…"
   tab.pointer_up()
   tab.click("Skip to the score")
-  expect player.headline(tab) == "It helped! The town saves 182 minutes a night."
+  expect player.headline(tab) == saves(182)
   expect player.detail(tab).cut('.').0
     == "You closed Tangle Lane, Stage Lane, Knot Lane and The Tunnel"
 

@@ -1,8 +1,7 @@
 import math { pi }
 import test_tabs { BoundingBox, css }
-import ./cone_line { ConeLine }
 import ./geometry { Point }
-import ./player { map, open_town }
+import ./player { line_link, map, open_town }
 import ./towns { Fixture }
 
 with test_tabs
@@ -69,11 +68,10 @@ test "the signs are drawn over the cones, and the ring shows all round one that 
   plan = Fixture.great_snarl.town()
   tunnel = plan.roads.find_where(road => road.name == "The Tunnel") else panic("it's a street")
   post = signposts.place(plan.roads, has_large_names: width == 390)[tunnel]
-  line = ConeLine.through([Point(260, 440), post.sign])
 
   tab = open_town("Great Snarl")
   tab.resize(width, height)
-  tab.visit("/?town=great_snarl&line={line.code()}")
+  tab.visit(line_link(:great_snarl, [Point(260, 440), post.sign]))
 
   // Whatever comes later in an SVG is drawn on top.
   expect tab.count(css(".cone-line ~ .name-outlines ~ .signpost")) == plan.roads.size

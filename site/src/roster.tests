@@ -1,12 +1,12 @@
 import test_tabs { css, wait }
-import ./player { across_the_zip, open_town }
+import ./player { across_new_bridge, across_the_zip, open_town }
 
 with test_tabs
 
 test "the tiles give each driver's trip, and then their gain or loss" {
   tab = open_town("Twin Bridges")
   expect tab.texts(css(".crew-1 .tile")) == ["21", "21", "21", "21"]
-  player.draw(tab, [(540.0, 215.0), (660.0, 215.0)])
+  player.draw(tab, across_new_bridge)
   expect tab.texts(css(".crew-1 .tile")) == ["!", "!", "!", "!"]
   wait(15s)
   expect tab.texts(css(".tile.later")) == ["+2", "+2", "+2", "+2"]

@@ -1,5 +1,5 @@
 import test_tabs { css, wait }
-import ./player { across_the_zip, across_town, headline, open_town }
+import ./player { across_the_zip, across_town, headline, open_town, saves }
 
 with test_tabs
 
@@ -29,7 +29,7 @@ test "closing the wrong street is an own goal" {
 test "half of Hubbub's best line just misses silver" {
   tab = open_town("Hubbub")
   player.play_out(tab, [(100.0, 450.0), (220.0, 380.0)])
-  expect headline(tab) == "It helped! The town saves 40 minutes a night."
+  expect headline(tab) == saves(40)
   expect tab.texts(css(".medals li"))
     == ["Bronze! Save 1 min", "Silver Save 41 min", "Gold Save 81 min"]
 }
@@ -61,7 +61,7 @@ test "skipping partway gives the score and the report that watching does" {
   wait(3s)
   skipper.click("Skip to the score")
   wait(15s)
-  expect headline(watcher) == "It helped! The town saves 81 minutes a night."
+  expect headline(watcher) == saves(81)
   for part in [css(".side"), css(".detail"), css(".signpost"), css(".report tbody tr")] {
     expect skipper.texts(part) == watcher.texts(part)
   }

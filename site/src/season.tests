@@ -1,5 +1,5 @@
 import test_tabs { BrowserTab, css, open_tab, wait }
-import ./player { across_the_zip, headline, open_town }
+import ./player { across_new_bridge, across_the_zip, headline, open_town, saves }
 
 with test_tabs
 
@@ -15,7 +15,7 @@ test "a medal and its line outlast a worse line and a reload" {
 
   tab.click("My best line")
   tab.click("Skip to the score")
-  expect headline(tab) == "It helped! The town saves 112 minutes a night."
+  expect headline(tab) == saves(112)
 }
 
 test "a better line takes the place of the one that was kept" {
@@ -25,14 +25,14 @@ test "a better line takes the place of the one that was kept" {
   tab.click("Clear")
   tab.click("My best line")
   tab.click("Skip to the score")
-  expect headline(tab) == "It helped! The town saves 81 minutes a night."
+  expect headline(tab) == saves(81)
 }
 
 test "two tabs that play at once both keep their medals" {
   set_time_limit(120s)
   (first, second) = (open_town("Little Braess"), open_town("Twin Bridges"))
   player.draw(first, across_the_zip)
-  player.draw(second, [(540.0, 215.0), (660.0, 215.0)])
+  player.draw(second, across_new_bridge)
   wait(12s)
   first.reload()
   expect first.texts(css(".standing")) == ["2 of 6 golds"]
@@ -41,7 +41,7 @@ test "two tabs that play at once both keep their medals" {
 test "gold leads on to the next town" {
   tab = open_town("Twin Bridges")
   expect not tab.is_visible("Next town")
-  player.play_out(tab, [(540.0, 215.0), (660.0, 215.0)])
+  player.play_out(tab, across_new_bridge)
   tab.click("Next town")
   expect tab.name_of(player.map()) == "Map of Hubbub"
 }

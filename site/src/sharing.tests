@@ -1,18 +1,16 @@
 import test_tabs { BrowserTab, css, open_tab, wait }
 import ./geometry { Point }
-import ./player { headline, open_town }
+import ./player { across_new_bridge, headline, line_link, open_link, open_town, saves }
 
 with test_tabs
 
 test "a link replays a line for a friend, who gets no medal for it" {
   tab = open_town("Twin Bridges")
-  player.play_out(tab, [(540.0, 215.0), (660.0, 215.0)])
-  tab.click("Share this line")
-  link = tab.copied() else panic("nothing was copied")
+  player.play_out(tab, across_new_bridge)
 
-  friend = open_tab("/?{link.cut('?').1 else ""}", browser: "phone")
+  friend = open_tab(player.copied_link(tab, "Share this line"), browser: "phone")
   friend.click("Skip to the score")
-  expect headline(friend) == "It helped! The town saves 138 minutes a night."
+  expect headline(friend) == saves(138)
   expect friend.texts(css(".standing")) == ["0 of 6 golds"]
 }
 
@@ -43,13 +41,12 @@ test "the medals are just those that the player drew, whatever link they came by
   set_time_limit(120s)
 
   // A line of 11 or 12 steps from the cursor's first place wins gold in both of these towns.
-  linked = ConeLine.through([Point(400, 240), Point(400 + 11 * 20, 240)])
+  link = line_link(:little_braess, [Point(400, 240), Point(400 + 11 * 20, 240)])
   (town, steps) = (each("Twin Bridges", "Little Braess"), each(11, 12))
   is_watched = each(false, true)
   golds = css("[role=tab]:has(.gold)")
 
-  tab = open_tab("/?town=little_braess&line={linked.code()}")
-  tab.set_frame_rate(2)
+  tab = open_link(link)
   see_the_score(tab, is_watched)
   expect tab.count(golds) == 0
 
@@ -77,8 +74,7 @@ test "a link outlasts a reload until its line is cleared, which wins nothing" {
 }
 
 test "a link stays in the address for as long as its line is on the map" {
-  tab = open_tab(zip_link)
-  tab.set_frame_rate(2)
+  tab = open_link(zip_link)
   player.go_to(tab, "Little Braess")
   player.draw(tab, [(30.0, 30.0), (32.0, 31.0)])
   tab.press("right")
@@ -93,8 +89,7 @@ type Move = drag | enter | clear | hint | other_town | next_town
 test "moving on takes just the link out of the address, with no reload or step for Back" {
   set_time_limit(120s)
   move = each(Move.all)
-  tab = open_tab("/?earlier")
-  tab.set_frame_rate(2)
+  tab = open_link("/?earlier")
 
   // Hint is only offered short of gold, and Next town at it.
   code = if move == :hint { "20.20-42.20" } else { "440.240-460.240" }
@@ -138,7 +133,7 @@ test "a link asks to be matched just when its line gets a score" {
     fixture.town().gold_line,
   ]
 
-  link = "/?town={fixture.name}&line={ConeLine.through(corners[each(0..3)]).code()}"
+  link = line_link(fixture, corners[each(0..3)])
   tab = open_tab(link)
   dare = if tab.is_visible("Skip to the score") { " Can you match it, or beat it?" } else { "" }
   expect player.notices(tab) == ["This line came with your link.{dare}"] and tab.address() == link
@@ -147,17 +142,11 @@ test "a link asks to be matched just when its line gets a score" {
 const not_kept =
   "This medal isn't kept, because the line came from a link. Drawing it yourself would count."
 
-fn open_line(town: Fixture, corners: [Point]) -> BrowserTab {
-  tab = open_tab("/?town={town.name}&line={ConeLine.through(corners).code()}")
-  tab.set_frame_rate(2)
-  tab
-}
-
 test "a link's gold says why it isn't kept, even when it's lengthened, until it's drawn afresh" {
   set_time_limit(120s)
-  tab = open_line(:twin_bridges, [Point(540, 215), Point(660, 215)])
+  tab = open_link(line_link(:twin_bridges, [Point(540, 215), Point(660, 215)]))
   tab.click("Skip to the score")
-  expect headline(tab) == "It helped! The town saves 138 minutes a night."
+  expect headline(tab) == saves(138)
   expect tab.is_visible(not_kept)
 
   player.draw(tab, [(660.0, 215.0), (680.0, 215.0)])
@@ -165,19 +154,19 @@ test "a link's gold says why it isn't kept, even when it's lengthened, until it'
   expect tab.is_visible(not_kept) and tab.texts(css(".standing")) == ["0 of 6 golds"]
 
   tab.click("Clear")
-  player.play_out(tab, [(540.0, 215.0), (660.0, 215.0)])
+  player.play_out(tab, across_new_bridge)
   expect not tab.is_visible(not_kept) and tab.texts(css(".standing")) == ["1 of 6 golds"]
 }
 
 test "a link's bronze isn't kept, but the gold that it's carried on to is" {
   set_time_limit(120s)
-  tab = open_line(:hubbub, [Point(90, 365), Point(240, 365)])
+  tab = open_link(line_link(:hubbub, [Point(90, 365), Point(240, 365)]))
   tab.click("Skip to the score")
-  expect headline(tab) == "It helped! The town saves 40 minutes a night."
+  expect headline(tab) == saves(40)
   expect tab.count(css(".earned.bronze")) == 1 and tab.is_visible(not_kept)
 
   player.play_out(tab, [(240.0, 365.0), (440.0, 365.0)])
-  expect headline(tab) == "It helped! The town saves 81 minutes a night."
+  expect headline(tab) == saves(81)
   expect not tab.is_visible(not_kept) and tab.texts(css(".standing")) == ["1 of 6 golds"]
 }
 
@@ -199,7 +188,7 @@ fn carry_out(tab: BrowserTab, deed: Deed) {
 
 test "whatever's done with a link's line, a medal on show is either kept or said not to be" {
   set_time_limit(120s)
-  tab = open_line(:little_braess, [Point(480, 240), Point(400, 240)])
+  tab = open_link(line_link(:little_braess, [Point(480, 240), Point(400, 240)]))
   for deed in [each(Deed.all), each(Deed.all), Deed.skip] {
     carry_out(tab, deed)
     is_on_show = tab.count(css(".earned")) > 0
@@ -209,11 +198,11 @@ test "whatever's done with a link's line, a medal on show is either kept or said
 }
 
 test "a link's silver is said not to be kept, and a line with no medal needs no such words" {
-  silver = open_line(:twin_bridges, [Point(260, 300), Point(360, 300)])
+  silver = open_link(line_link(:twin_bridges, [Point(260, 300), Point(360, 300)]))
   silver.click("Skip to the score")
   expect silver.count(css(".earned.silver")) == 1 and silver.is_visible(not_kept)
 
-  own_goal = open_line(:hubbub, [Point(120, 120), Point(220, 220)])
+  own_goal = open_link(line_link(:hubbub, [Point(120, 120), Point(220, 220)]))
   own_goal.click("Skip to the score")
   expect headline(own_goal).starts_with("Own goal.") and not own_goal.is_visible(not_kept)
 }

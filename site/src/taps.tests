@@ -1,10 +1,8 @@
 // These tell a finger's tap from its drag. A finger slips a little, even when it taps.
 import test_tabs { BrowserTab, css, wait }
-import ./player { cones, headline, map, open_on_touch_screen }
+import ./player { cones, headline, map, open_on_touch_screen, saves }
 
 with test_tabs
-
-fn saves(minutes: Int) -> Text { "It helped! The town saves {minutes} minutes a night." }
 
 fn play_by_finger(tab: BrowserTab, from: (F64, F64), to: (F64, F64)) {
   player.swipe(tab, from, to)

@@ -1,14 +1,11 @@
 import test_tabs { BrowserTab, css, wait }
-import ./player { detail, fill, headline, map, notices, open_builder, start_again, street_names }
+import ./player {
+  detail, fill, headline, junction, map, notices, open_builder, start_again, street_names,
+}
 
 with test_tabs
 
 fn click_at(tab: BrowserTab, x: F64, y: F64) { player.draw(tab, [(x, y)]) }
-
-fn junction(tab: BrowserTab, number: Int) -> Text {
-  circle = css(":nth-child({number} of .junction)")
-  "{tab.attribute(circle, "cx") else ""}, {tab.attribute(circle, "cy") else ""}"
-}
 
 fn open_form(tab: BrowserTab) -> Text { tab.texts(css("dialog h2")).join("") }
 

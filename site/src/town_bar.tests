@@ -1,24 +1,15 @@
 // These follow a challenge through the page, from its link to "Copy to My town".
 import codec
-import test_tabs { BrowserTab, css, open_tab }
+import test_tabs { BrowserTab, css }
 import ./challenge { altered, cafe, old_bridge_challenge }
 import ./player {
-  across_the_zip, best_of_112, detail, go_to, headline, map, my_best, no_best, notices,
-  open_builder, open_town, street_names, town_name,
+  across_new_bridge, across_old_bridge, across_the_zip, best_of_112, detail, go_to, headline, map,
+  my_best, no_best, notices, open_builder, open_link, open_town, saves, street_names, town_name,
 }
 
 with test_tabs
 
-const across_old_bridge = [(260.0, 300.0), (360.0, 300.0)]
-const across_new_bridge = [(540.0, 215.0), (660.0, 215.0)]
-
 fn link() -> Text { "/?challenge={old_bridge_challenge().code()}" }
-
-fn open_link(address: Str, browser: Str = "tab") -> BrowserTab {
-  tab = open_tab(address, browser: browser)
-  tab.set_frame_rate(2)
-  tab
-}
 
 fn tabs_after_the_league(tab: BrowserTab) -> List<Text> { tab.texts(css("[role=tab]"))[6..] }
 
@@ -31,7 +22,7 @@ test "a friend gets the town by its name, beats the challenge, and keeps nothing
   player.draw(tab, across_old_bridge)
   expect not tab.is_visible("Challenge a friend")
   tab.click("Skip to the score")
-  expect headline(tab) == "It helped! The town saves 80 minutes a night."
+  expect headline(tab) == saves(80)
   expect player.copied_link(tab, "Challenge a friend") == link()
 
   friend = open_link(link(), browser: "phone")
@@ -44,8 +35,7 @@ test "a friend gets the town by its name, beats the challenge, and keeps nothing
   expect detail(friend) == "Gold takes 1 street: Old Bridge."
 
   player.play_out(friend, across_new_bridge)
-  expect headline(friend)
-    == "It helped! The town saves 138 minutes a night. You beat the challenge by 58 minutes."
+  expect headline(friend) == "{saves(138)} You beat the challenge by 58 minutes."
   expect friend.texts(css(".earned")) == ["Gold! Save 80 min"]
   expect friend.texts(css(".standing")) == ["0 of 6 golds"] and not friend.is_visible("Next town")
 
@@ -63,7 +53,7 @@ test "matching a challenge doesn't beat it, and a better line can be sent back" 
   set_time_limit(120s)
   tab = open_link(link())
   player.play_out(tab, across_old_bridge)
-  expect headline(tab) == "It helped! The town saves 80 minutes a night."
+  expect headline(tab) == saves(80)
   expect tab.count(css(".earned.gold")) == 1 and not tab.is_visible("Share this line")
 
   player.play_out(tab, across_new_bridge)
@@ -103,7 +93,7 @@ test "another tab's building leaves a challenge as it is" {
   player.draw(tab, across_old_bridge)
   player.start_again(builder, "Empty map")
   tab.click("Skip to the score")
-  expect headline(tab) == "It helped! The town saves 80 minutes a night."
+  expect headline(tab) == saves(80)
 }
 
 test "a link that's been altered opens Little Braess, and leaves the address" {

@@ -2,7 +2,8 @@ import json
 import test_tabs { BrowserTab, css, wait }
 import ./blueprint { copy_of }
 import ./player {
-  across_the_zip, best_of_112, detail, go_to, headline, my_best, no_best, notices, open_town,
+  across_new_bridge, across_old_bridge, across_the_zip, best_of_112, detail, first_town_with, go_to,
+  headline, my_best, no_best, notices, open_town, saves,
 }
 
 with test_tabs
@@ -14,7 +15,7 @@ test "My town begins as Little Braess, and keeps its own best with no medal or h
   expect not tab.is_visible("Hint") and tab.count(css(".demonstration")) == 0
   player.play_out(tab, across_the_zip)
   expect detail(tab).starts_with("You closed The Zip.")
-  expect headline(tab) == "It helped! The town saves 112 minutes a night."
+  expect headline(tab) == saves(112)
   expect tab.count(css(".medals")) == 0 and my_best(tab) == best_of_112
   expect not ["Hint", "Next town", "Share this line"].any(button => tab.is_visible(button))
 
@@ -24,7 +25,7 @@ test "My town begins as Little Braess, and keeps its own best with no medal or h
   expect my_best(tab) == best_of_112
   tab.click("My best line")
   tab.click("Skip to the score")
-  expect headline(tab) == "It helped! The town saves 112 minutes a night."
+  expect headline(tab) == saves(112)
   expect tab.stored(:local, "cabinet") is none
 }
 
@@ -48,21 +49,17 @@ test "pressing Skip twice doesn't lose a score that has nothing to share" {
   expect headline(tab) == "Own goal. The town loses 16 minutes a night."
 }
 
-fn saved_braess(code: Str) -> Text {
-  json.encode(TownFile { town: copy_of(:little_braess).sketch, line: code })
-}
-
 test "a saved best is only what its line really saves" {
   tab = open_town("My town")
   for (code, best) in [("440.240-460.240", best_of_112), ("20.20-40.20", no_best), ("x", no_best)] {
-    tab.store(:local, "my_town", saved_braess(code))
+    tab.store(:local, "my_town", json.encode(first_town_with(code)))
     expect my_best(tab) == best and tab.is_visible("My best line") == (best != no_best)
   }
 }
 
 test "a saved town that breaks a limit gives way to the first one" {
   tab = open_town("My town")
-  broken = saved_braess("440.240-460.240").replace(`"size":16`, `"size":33`)
+  broken = json.encode(first_town_with("440.240-460.240")).replace(`"size":16`, `"size":33`)
   tab.store(:local, "my_town", each(broken, "\{"))
   tab.reload()
   go_to(tab, "My town")
@@ -73,11 +70,11 @@ test "two tabs that play My town at once keep the better line" {
   set_time_limit(120s)
   (first, second) = (open_town("My town"), open_town("My town"))
   first.store(:local, "my_town", json.encode(TownFile { town: copy_of(:twin_bridges).sketch }))
-  player.draw(first, [(260.0, 300.0), (360.0, 300.0)])
-  player.draw(second, [(540.0, 215.0), (660.0, 215.0)])
+  player.draw(first, across_old_bridge)
+  player.draw(second, across_new_bridge)
   second.click("Clear")
   wait(15s)
-  expect headline(first) == "It helped! The town saves 80 minutes a night."
+  expect headline(first) == saves(80)
   expect [first, second].all(tab => my_best(tab) == "My best saves 138 minutes")
 }
 
