@@ -1,5 +1,5 @@
 import test_tabs { css, open_tab, wait }
-import ./challenge { largest_challenge, old_bridge_challenge }
+import ./challenge { largest_challenge, old_bridge_link }
 import ./player { open_link }
 
 with test_tabs
@@ -43,7 +43,7 @@ test "random steps don't break the page" {
 
 test "random steps in the builder or a challenge don't break the page" {
   set_time_limit(240s)
-  tab = open_link("/?challenge={old_bridge_challenge().code()}")
+  tab = open_link(old_bridge_link())
   if each(false, true) { tab.click("Copy to My town") }
   tab.run_random_steps(40)
 }

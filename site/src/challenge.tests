@@ -11,6 +11,8 @@ pub fn old_bridge_challenge() -> Challenge {
   Challenge.of(town, line(Point(260, 300), Point(360, 300))) else panic("closing Old Bridge helps")
 }
 
+pub fn old_bridge_link() -> Text { "/?challenge={old_bridge_challenge().code()}" }
+
 // The largest town, with Little Braess's trap for the bakers in its corner. The line saves 112.
 pub fn largest_challenge() -> Challenge {
   var sketch = largest_town()

@@ -2,13 +2,13 @@
 import json
 import test_tabs { BrowserTab, css, open_tab }
 import ./blueprint { copy_of, line }
-import ./challenge { Challenge }
+import ./challenge { Challenge, cafe, old_bridge_link }
 import ./edits { Edit }
 import ./geometry { Point }
 import ./limits { crew }
 import ./player {
   best_of_112, cones, first_town_with, headline, junction, my_best, no_best, open_link, play_out,
-  saves, town_name,
+  saves, street_names, town_name,
 }
 import ./town_file { TownFile }
 
@@ -22,10 +22,10 @@ fn hubbub_link() -> Text {
 
 fn question(tab: BrowserTab) -> Text { tab.texts(css("dialog")).join("") }
 
-// Builds a town with a best, draws a line in a challenge, and presses the button.
-fn try_to_copy() -> BrowserTab {
+// Wins a best in My town, draws a line in a challenge, and presses the button.
+fn try_to_copy(is_edited: Bool = true) -> BrowserTab {
   tab = player.open_builder()
-  player.draw(tab, [(450.0, 110.0), (500.0, 110.0)])
+  if is_edited { player.draw(tab, [(450.0, 110.0), (500.0, 110.0)]) }
   tab.click("Play")
   play_out(tab, [(370.0, 235.0), (560.0, 235.0)])
   tab.visit(hubbub_link())
@@ -50,19 +50,23 @@ test "Copy to My town asks first, and declining changes nothing" {
 
 test "agreeing copies the town, and Undo brings back the old one with its best" {
   set_time_limit(120s)
-  tab = try_to_copy()
+  (is_edited, old_place) = each((true, "500, 110"), (false, "450, 110"))
+  tab = try_to_copy(is_edited: is_edited)
   tab.click("Replace it")
-  expect town_name(tab) == "Hubbub" and my_best(tab) == no_best and tab.address() == "/"
+  expect town_name(tab) == "Hubbub" and street_names(tab).size == 11 and my_best(tab) == no_best
+  expect tab.address() == "/" and player.tabs_after_the_league(tab) == ["My town"]
   expect tab.attribute("Build", "aria-pressed") == "true"
   tab.click("Undo")
-  expect town_name(tab) == "Little Braess" and junction(tab, 2) == "500, 110"
+  expect town_name(tab) == "Little Braess" and junction(tab, 2) == old_place
   expect my_best(tab) == best_of_112
 }
 
 test "a browser with nothing saved copies the town with no question" {
-  tab = open_tab(hubbub_link())
+  (link, name, streets) = each((hubbub_link(), "Hubbub", 11), (old_bridge_link(), cafe, 8))
+  tab = open_tab(link)
   tab.click("Copy to My town")
-  expect question(tab) == "" and town_name(tab) == "Hubbub" and tab.is_enabled("Undo")
+  expect question(tab) == "" and tab.is_enabled("Undo")
+  expect town_name(tab) == name and street_names(tab).size == streets
 }
 
 fn edited(change: Edit) -> TownFile {

@@ -40,6 +40,8 @@ pub fn open_on_touch_screen(name: Str, width: Int, height: Int) -> BrowserTab {
 
 pub fn go_to(tab: BrowserTab, name: Str) { tab.click(css("[role=tab]", showing: name)) }
 
+pub fn tabs_after_the_league(tab: BrowserTab) -> List<Text> { tab.texts(css("[role=tab]"))[6..] }
+
 // Presses at the first point, drags through the others, and doesn't let go.
 pub fn drag(tab: BrowserTab, points: [(F64, F64)]) {
   for i, (x, y) in points {

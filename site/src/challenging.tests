@@ -1,17 +1,13 @@
-// These follow a challenge through the page, from its link to "Copy to My town".
+// These follow a challenge through the page, from its link until the player leaves it.
 import codec
-import test_tabs { BrowserTab, css }
-import ./challenge { altered, cafe, old_bridge_challenge }
+import test_tabs { css }
+import ./challenge { altered, cafe, old_bridge_link }
 import ./player {
-  across_new_bridge, across_old_bridge, across_the_zip, best_of_112, detail, go_to, headline, map,
-  my_best, no_best, notices, open_builder, open_link, open_town, saves, street_names, town_name,
+  across_new_bridge, across_old_bridge, detail, go_to, headline, map, notices, open_builder,
+  open_link, saves, street_names, tabs_after_the_league, town_name,
 }
 
 with test_tabs
-
-fn link() -> Text { "/?challenge={old_bridge_challenge().code()}" }
-
-fn tabs_after_the_league(tab: BrowserTab) -> List<Text> { tab.texts(css("[role=tab]"))[6..] }
 
 test "a friend gets the town by its name, beats the challenge, and keeps nothing" {
   set_time_limit(120s)
@@ -23,9 +19,9 @@ test "a friend gets the town by its name, beats the challenge, and keeps nothing
   expect not tab.is_visible("Challenge a friend")
   tab.click("Skip to the score")
   expect headline(tab) == saves(80)
-  expect player.copied_link(tab, "Challenge a friend") == link()
+  expect player.copied_link(tab, "Challenge a friend") == old_bridge_link()
 
-  friend = open_link(link(), browser: "phone")
+  friend = open_link(old_bridge_link(), browser: "phone")
   expect town_name(friend) == "Café & <b>Co" and friend.count(css(".cone-line")) == 0
   expect friend.texts(css("[role=tab][aria-selected=true]")) == ["Challenge"]
   expect friend.texts(css(".before .total")) == ["853 min in all"]
@@ -41,7 +37,7 @@ test "a friend gets the town by its name, beats the challenge, and keeps nothing
 
   friend.reload()
   expect town_name(friend) == cafe and friend.count(css(".cone-line")) == 0
-  expect friend.address() == link() and not friend.is_visible("My best line")
+  expect friend.address() == old_bridge_link() and not friend.is_visible("My best line")
   go_to(friend, "Hubbub")
   expect friend.address() == "/" and tabs_after_the_league(friend) == ["My town"]
   go_to(friend, "My town")
@@ -51,7 +47,7 @@ test "a friend gets the town by its name, beats the challenge, and keeps nothing
 
 test "matching a challenge doesn't beat it, and a better line can be sent back" {
   set_time_limit(120s)
-  tab = open_link(link())
+  tab = open_link(old_bridge_link())
   player.play_out(tab, across_old_bridge)
   expect headline(tab) == saves(80)
   expect tab.count(css(".earned.gold")) == 1 and not tab.is_visible("Share this line")
@@ -64,32 +60,19 @@ test "matching a challenge doesn't beat it, and a better line can be sent back" 
 
 test "a line that's left in a challenge wins nothing, and the rest of the address stays" {
   set_time_limit(120s)
-  tab = open_link("{link()}&from=ada#top")
+  tab = open_link("{old_bridge_link()}&from=ada#top")
   player.draw(tab, across_new_bridge)
   tab.click("Clear")
-  expect tab.address() == "{link()}&from=ada#top"
+  expect tab.address() == "{old_bridge_link()}&from=ada#top"
   player.draw(tab, across_new_bridge)
   go_to(tab, each("My town", "Twin Bridges"))
   expect tab.address() == "/?from=ada#top"
   expect notices(tab).is_empty() and tab.stored_keys(:local).is_empty()
 }
 
-test "Copy to My town is an edit, and undoing it brings back the town and its best" {
-  set_time_limit(120s)
-  tab = open_town("My town")
-  player.play_out(tab, across_the_zip)
-  tab.visit(link())
-  tab.click("Copy to My town")
-  tab.click("Replace it")
-  expect town_name(tab) == cafe and street_names(tab).size == 8 and my_best(tab) == no_best
-  expect tab.address() == "/" and tabs_after_the_league(tab) == ["My town"]
-  tab.click("Undo")
-  expect town_name(tab) == "Little Braess" and my_best(tab) == best_of_112
-}
-
 test "another tab's building leaves a challenge as it is" {
   set_time_limit(120s)
-  (tab, builder) = (open_link(link()), open_builder())
+  (tab, builder) = (open_link(old_bridge_link()), open_builder())
   player.draw(tab, across_old_bridge)
   player.start_again(builder, "Empty map")
   tab.click("Skip to the score")
