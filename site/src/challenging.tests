@@ -2,6 +2,7 @@
 import codec
 import test_tabs { css }
 import ./challenge { altered, cafe, old_bridge_link }
+import ./geometry { Point }
 import ./player {
   across_new_bridge, across_old_bridge, detail, go_to, headline, map, notices, open_builder,
   open_link, saves, street_names, tabs_after_the_league, town_name,
@@ -68,6 +69,29 @@ test "a line that's left in a challenge wins nothing, and the rest of the addres
   go_to(tab, each("My town", "Twin Bridges"))
   expect tab.address() == "/?from=ada#top"
   expect notices(tab).is_empty() and tab.stored_keys(:local).is_empty()
+}
+
+test "a link that has a line as well as a challenge opens just the challenge" {
+  set_time_limit(120s)
+  maker = open_builder()
+  player.start_again(maker, "Copy of Hubbub")
+  maker.click("Play")
+  player.play_out(maker, [(90.0, 365.0), (440.0, 365.0)])
+  link = player.copied_link(maker, "Challenge a friend")
+
+  replay = player.line_link(:twin_bridges, [Point(540, 215), Point(660, 215)])
+  tab = open_link(link + replay.replace("/?", "&"))
+  expect tab.texts(css("[role=tab][aria-selected=true]")) == ["Challenge"]
+  expect tab.count(css(".cone-line")) == 0 and notices(tab).is_empty() and tab.address() == link
+  expect detail(tab) == "A friend's line saves 81 minutes here. Can you beat it?"
+  expect tab.texts(css(".medals li"))
+    == ["Bronze Save 1 min", "Silver Save 41 min", "Gold Save 81 min"]
+
+  tab.click("Hint")
+  expect detail(tab) == "Gold takes 2 streets, including The Chute."
+  tab.click("Hint")
+  expect detail(tab) == "Gold takes 2 streets: The Chute, Market Street."
+  expect not tab.is_visible("Hint")
 }
 
 test "another tab's building leaves a challenge as it is" {

@@ -1,6 +1,7 @@
 import test_tabs { css, wait }
 import ./player {
-  across_the_zip, across_town, car_counts, detail, headline, map, open_town, saves, usual_counts,
+  across_the_zip, across_town, car_counts, center_of, detail, headline, map, open_town, press_all,
+  saves, tab_to, usual_counts,
 }
 
 with test_tabs
@@ -152,4 +153,33 @@ test "a lone cone closes nothing, even on a street's center line" {
   tab.visit("/?town=little_braess&line=450.300")
   expect headline(tab) == "That line crosses no street."
   expect tab.count(css(".cone-line .cone")) == 1 and tab.count(css(".road.closed")) == 0
+}
+
+test "playing and building each have a cursor, and only the builder's keeps its place" {
+  tab = open_town("My town")
+  tab_to(tab, map())
+  press_all(tab, "right right")
+  expect center_of(tab, ".cursor") == "440, 240"
+  tab.focus("Pause the cars")
+  expect tab.count(css(".cursor")) == 0
+  tab.press_in(map(), "right")
+  expect center_of(tab, ".cursor") == "420, 240"
+
+  tab.click("Build")
+  tab_to(tab, map())
+  press_all(tab, "right right")
+  expect center_of(tab, ".crosshair") == "470, 300" and tab.count(css(".cursor")) == 0
+  tab.focus("Pause the cars")
+  expect center_of(tab, ".crosshair") == "470, 300"
+  tab.press_in(map(), "right")
+  expect center_of(tab, ".crosshair") == "480, 300"
+}
+
+test "a mouse's click drops a line that the keyboard has half drawn" {
+  tab = open_town("Little Braess")
+  tab_to(tab, map())
+  press_all(tab, "enter right right right")
+  expect headline(tab) == "Closing The Zip…"
+  player.draw(tab, [(200.0, 500.0)])
+  expect tab.count(css(".cone-line")) == 0 and tab.texts(css(".standing")) == ["0 of 6 golds"]
 }

@@ -80,6 +80,19 @@ pub fn swipe(tab: BrowserTab, from: (F64, F64), to: (F64, F64)) {
   tab.finger_up()
 }
 
+pub fn press_all(tab: BrowserTab, keys: Str) {
+  for key in keys.split(' ') { tab.press(key) }
+}
+
+pub fn tab_to(tab: BrowserTab, target: Str, key: Str = "tab") {
+  for _ in 0..20 {
+    if tab.is_focused(target) { return }
+    tab.press(key)
+  }
+
+  panic("{key} never reaches {target}")
+}
+
 // Saves a gold for just these towns, as another tab might.
 pub fn save_golds(tab: BrowserTab, towns: [Fixture]) {
   won = towns.map(fixture => `"` + fixture.name + `":{"minutes_saved":200,"line":""}`)
@@ -136,10 +149,14 @@ pub fn name_town(tab: BrowserTab, name: Str) {
   tab.press("enter")
 }
 
-// Where the junction with this number stands, such as "450, 110".
-pub fn junction(tab: BrowserTab, number: Int) -> Text {
-  circle = css(":nth-child({number} of .junction)")
+// Where the center of a circle on the map is, such as "450, 110".
+pub fn center_of(tab: BrowserTab, selector: Str) -> Text {
+  circle = css(selector)
   "{tab.attribute(circle, "cx") else ""}, {tab.attribute(circle, "cy") else ""}"
+}
+
+pub fn junction(tab: BrowserTab, number: Int) -> Text {
+  center_of(tab, ":nth-child({number} of .junction)")
 }
 
 pub fn open_street(tab: BrowserTab, name: Str) { tab.click(css(".chip.street", showing: name)) }

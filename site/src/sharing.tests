@@ -170,6 +170,24 @@ test "a link's bronze isn't kept, but the gold that it's carried on to is" {
   expect not tab.is_visible(not_kept) and tab.texts(css(".standing")) == ["1 of 6 golds"]
 }
 
+test "a link's line that crossed no street is the player's once it's carried across one" {
+  tab = open_link(line_link(:little_braess, [Point(370, 235), Point(420, 235)]))
+  player.play_out(tab, [(420.0, 235.0), (530.0, 235.0)])
+  expect headline(tab) == saves(112) and tab.address() == "/"
+  expect not tab.is_visible(not_kept) and tab.texts(css(".standing")) == ["1 of 6 golds"]
+}
+
+test "the words about a link's medal go while its line is carried on, and come back with Escape" {
+  tab = open_link(line_link(:hubbub, [Point(90, 365), Point(240, 365)]))
+  tab.click("Skip to the score")
+  player.drag(tab, [(240.0, 365.0), (440.0, 365.0)])
+  expect not tab.is_visible(not_kept)
+  tab.press("escape")
+  expect headline(tab) == saves(40) and tab.is_visible(not_kept)
+  tab.pointer_up()
+  expect tab.stored(:local, "cabinet") is none
+}
+
 type Deed = watch | skip | lengthen | take_back | cross_a_street | draw_afresh | reload
 
 fn carry_out(tab: BrowserTab, deed: Deed) {

@@ -1,6 +1,7 @@
 import test_tabs { BrowserTab, css, wait }
 import ./player {
-  detail, fill, headline, junction, map, notices, open_builder, start_again, street_names,
+  detail, fill, headline, junction, map, notices, open_builder, press_all, start_again,
+  street_names, tab_to,
 }
 
 with test_tabs
@@ -43,6 +44,20 @@ test "a drag moves a junction as one edit, unless it's refused or canceled" {
   expect junction(tab, 2) == "450, 110" and tab.is_disabled("Undo")
 }
 
+test "a mouse moves a junction after 16 of the map's units, and until then it's a click" {
+  tab = open_builder()
+  player.draw(tab, [(450.0, 110.0), (465.0, 110.0)])
+  expect open_form(tab) == "Junction 2" and tab.stored(:local, "my_town") is none
+  tab.click("Cancel")
+  player.draw(tab, [(450.0, 110.0), (466.0, 110.0)])
+  wait(1s)
+  expect open_form(tab) == ""
+
+  tab.reload()
+  player.go_to(tab, "My town")
+  expect junction(tab, 2) == "466, 110"
+}
+
 test "a click opens the junction or the street that's under it, or whose sign is" {
   set_time_limit(120s)
   tab = open_builder()
@@ -73,6 +88,24 @@ test "two clicks or a drag join two junctions, if a street can go there" {
   fill(tab, [("Name", "High Street"), ("Kind", "Lane"), ("Minutes when empty", "2")])
   expect street_names(tab)[4] == "High Street"
   expect headline(tab) == "Ready to play. The usual evening takes 288 min in all."
+}
+
+test "a street that's half made outlasts the focus, but not Escape or a click on the grass" {
+  advice = "Pick two junctions to join them, or drag from one to the other."
+  tab = open_builder()
+  tab.click("Street")
+  click_at(tab, 100.0, 300.0)
+  expect detail(tab) == "Now pick the junction to join to junction 1."
+  tab.focus("Pause the cars")
+  expect detail(tab) == "Now pick the junction to join to junction 1."
+  tab.press("escape")
+  expect detail(tab) == advice
+
+  click_at(tab, 100.0, 300.0)
+  expect detail(tab) != advice
+  click_at(tab, 60.0, 60.0)
+  expect detail(tab) == advice and notices(tab).is_empty() and open_form(tab) == ""
+  expect tab.stored(:local, "my_town") is none
 }
 
 test "a street that's half made is forgotten when its town goes" {
@@ -114,19 +147,6 @@ test "a town can be built by touch on a phone" {
   expect [1, 2, 3].map(number => junction(tab, number)) == ["100, 300", "450, 500", "700, 300"]
   expect headline(tab) == "Ready to play. The usual evening takes 120 min in all."
   expect not tab.overflows_horizontally(css("html"))
-}
-
-fn press_all(tab: BrowserTab, keys: Str) {
-  for key in keys.split(' ') { tab.press(key) }
-}
-
-fn tab_to(tab: BrowserTab, target: Str, key: Str = "tab") {
-  for _ in 0..20 {
-    if tab.is_focused(target) { return }
-    tab.press(key)
-  }
-
-  panic("{key} never reaches {target}")
 }
 
 fn choose_by_keys(tab: BrowserTab, title: Str) {

@@ -1,5 +1,5 @@
 // Opens the built site in Chromium, for what a page test's browser leaves out: a scrollbar that
-// takes up room, and a phone's way of fitting a page to its screen.
+// takes up room, a phone's way of fitting a page to its screen, and a clipboard that refuses.
 import { spawn } from "node:child_process";
 import { once } from "node:events";
 import { mkdtempSync, readFileSync, rmSync } from "node:fs";
