@@ -7,6 +7,7 @@ import ./board
 import ./builder
 import ./cars
 import ./commentary
+import ./frame
 import ./game { Venue }
 import ./guide
 import ./pen
@@ -19,12 +20,8 @@ import ./town_bar
 import ./towns { Fixture }
 
 view Page() {
-  <div
-    class="league dark"
-    class.held={pen.held_page is not none}
-    style.--held-left="{pen.held_page?.left else 0.0}px"
-    style.--held-width="{pen.held_page?.width else 0.0}px"
-    style.--held-height="{pen.held_page?.height else 0.0}px"
+  <frame.Frame
+    held={pen.held_page}
     on.keydown.escape={
       game.cancel_line()
       tools.cancel()
@@ -58,7 +55,7 @@ view Page() {
     <dialog.ConfirmDialog/>
     <toasts.ToastList/>
     <tooltips.Tooltips/>
-  </div>
+  </frame.Frame>
 }
 
 view Fixtures() {

@@ -1,6 +1,6 @@
 // Turns a drag on the map, or the arrow keys, into a line of cones. While My town is being built,
 // the pointer works the tools instead.
-import page
+import ./frame { PageBox }
 import ./game
 import ./geometry { Point }
 import ./tools
@@ -14,8 +14,6 @@ const shortest_building_drag = 16.0
 // Those are in the map's units, but a finger slips as far on a small map as on a large one. So it
 // also has to move more than 12 pixels on the screen. The hundredth is for the browser's rounding.
 const widest_slip = 12.01
-
-pub data PageBox { left: F64, width: F64, height: F64 }
 
 // `landing` is where a finger or a stylus came down, in the window's pixels. A mouse has none.
 data Drag {
@@ -39,9 +37,7 @@ var drag: Drag? = none
 // Where the last press was, if it never became a drag.
 var tapped: Point? = none
 
-// A new line takes the last one's report away. If the page got shorter it would scroll, and if it
-// lost its scrollbar it would widen. Either would move the map under the pointer, so the page keeps
-// its box until the drag is over.
+// The page's box from when the map was pressed, which it keeps until that press is over.
 pub live held_page: PageBox? = @drag?.page_box
 
 // Where the keyboard is pointing. It only appears once a key has been used.
@@ -50,18 +46,10 @@ pub var cursor: Point? = none
 const cursor_home = Point(400, 240)
 const cursor_step = 20
 
-fn measure_page() -> PageBox {
-  (some(whole), some(body)) = (page.rect(".league"), page.rect("body")) else {
-    panic("the map is on the page")
-  }
-
-  PageBox { left: whole.x - body.x, width: whole.width, height: whole.height }
-}
-
 // A second finger is ignored, or the line would leap over to it.
 pub fn press(event: PointerEvent, at: Point) {
   if @drag is some(held) and held.pointer != event.id { return }
-  page_box = measure_page()
+  page_box = frame.measure()
   landing = if event.touch or event.pen { some((event.client_x, event.client_y)) } else { none }
 
   // A tap leaves even a line that the keyboard has half drawn.

@@ -108,6 +108,16 @@ test "a street that's half made outlasts the focus, but not Escape or a click on
   expect tab.stored(:local, "my_town") is none
 }
 
+test "Escape is heard even when nothing has the focus" {
+  tab = open_builder()
+  tab.click("Street")
+  click_at(tab, 100.0, 300.0)
+  tab.click(css("h1"))
+  expect tab.count(css(".survey .ring")) == 1 and tab.count(css(":focus")) == 0
+  tab.press("escape")
+  expect tab.count(css(".survey .ring")) == 0
+}
+
 test "a street that's half made is forgotten when its town goes" {
   tab = open_builder()
   tab.click("Street")
