@@ -7,26 +7,20 @@ import ./board
 import ./builder
 import ./cars
 import ./commentary
+import ./controls
 import ./frame
 import ./game { Venue }
 import ./guide
-import ./pen
+import ./pointer
 import ./report
 import ./roster
 import ./scoreboard
 import ./season
-import ./tools
 import ./town_bar
 import ./towns { Fixture }
 
 view Page() {
-  <frame.Frame
-    held={pen.held_page}
-    on.keydown.escape={
-      game.cancel_line()
-      tools.cancel()
-    }
-  >
+  <frame.Frame held={pointer.held_page} on.keydown.escape={controls.escape()}>
     <header class="masthead">
       <img src="/cone.svg" alt="" width="44" height="44"/>
       <hgroup>

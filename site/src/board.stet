@@ -2,9 +2,11 @@
 import ./cars
 import ./coach
 import ./cones
+import ./controls
+import ./cursor
 import ./game
 import ./geometry { Point, map_height, map_width }
-import ./pen
+import ./pointer
 import ./roads
 import ./roster
 import ./scenery
@@ -48,6 +50,7 @@ fn point_under(event: PointerEvent) -> Point {
   Point.nearest(x * F64(map_width), y * F64(map_height))
 }
 
+// While the pointer is down these keys do nothing, but they still mustn't scroll the page.
 fn press_key(event: KeyEvent) {
   if event.alt or event.ctrl or event.meta { return }
   match event.key {
@@ -55,7 +58,9 @@ fn press_key(event: KeyEvent) {
     "ArrowRight" => nudge(1, 0)
     "ArrowUp" => nudge(0, -1)
     "ArrowDown" => nudge(0, 1)
-    "Enter" | " " => if not event.repeat { pen.press_at_cursor(is_space: event.key == " ") }
+    "Enter" | " " => if not event.repeat and not pointer.is_down {
+      controls.press_at_cursor(is_space: event.key == " ")
+    }
     else => return
   }
 
@@ -63,12 +68,13 @@ fn press_key(event: KeyEvent) {
 }
 
 fn nudge(right: Int, down: Int) {
-  if @is_turned { pen.move_cursor(down, -right) } else { pen.move_cursor(right, down) }
+  if pointer.is_down { return }
+  if @is_turned { controls.move_cursor(down, -right) } else { controls.move_cursor(right, down) }
 }
 
 pub view Board() {
   // The map hears its own keys, so this click is only the end of a tap.
-  <div role="presentation" on.click={pen.click()}><Layers/></div>
+  <div role="presentation" on.click={pointer.click()}><Layers/></div>
 }
 
 view Layers() {
@@ -82,12 +88,12 @@ view Layers() {
     aria-description={if game.is_building { building_keys } else { playing_keys }}
     tabindex="0"
     on.keydown={press_key(event)}
-    on.blur={pen.put_down()}
-    on.pointerdown={if event.button == 0 { pen.press(event, point_under(event)) }}
-    on.pointermove={pen.move(event, point_under(event))}
-    on.pointerup={pen.release(event.id)}
-    on.pointerleave={pen.hover(none)}
-    on.pointercancel={pen.interrupt(event.id)}
+    on.blur={pointer.abandon()}
+    on.pointerdown={if event.button == 0 { pointer.press(event, point_under(event)) }}
+    on.pointermove={pointer.move(event, point_under(event))}
+    on.pointerup={pointer.release(event.id)}
+    on.pointerleave={pointer.hover(none)}
+    on.pointercancel={pointer.interrupt(event.id)}
   >
     <g key={game.venue} transform={@turning}>
       <scenery.Scenery/>
@@ -102,7 +108,7 @@ view Layers() {
       </cars.Cars>
       if game.is_building { <roads.JunctionNumbers/><survey.Survey/> }
       <coach.Demonstration has_large_names={@has_large_names}/>
-      if pen.cursor is some(at) { <circle class="cursor" cx={at.x} cy={at.y} r="11"/> }
+      if cursor.while_playing is some(at) { <circle class="cursor" cx={at.x} cy={at.y} r="11"/> }
     </g>
   </svg>
 }

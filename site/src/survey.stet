@@ -1,4 +1,5 @@
 // Marks on the map that show a builder what they're about to do.
+import ./cursor
 import ./geometry { Point }
 import ./roads { Upright }
 import ./tools
@@ -25,7 +26,9 @@ pub view Survey() {
       <Tape from={start} to={tools.aim else start}/>
       <circle class="ring" cx={start.x} cy={start.y} r="40"/>
     }
-    if tools.cursor is some(at) { <circle class="crosshair" cx={at.x} cy={at.y} r="11"/> }
+    if cursor.while_building is some(at) {
+      <circle class="crosshair" cx={at.x} cy={at.y} r="11"/>
+    }
   </g>
 }
 

@@ -127,3 +127,13 @@ test "a mouse starts a line after 8 of the map's units, however few pixels that 
   player.draw(tab, [(100.0, 60.0), (108.0, 60.0)])
   expect cones(tab) == ["100,60", "108,60"]
 }
+
+test "in Build, a finger's tap puts back a junction that the keyboard has picked up" {
+  tab = open_on_touch_screen("My town", 1280, 800)
+  tab.tap("Build")
+  tab.focus(map())
+  player.press_all(tab, "{"up ".repeat(19)}space right")
+  expect tab.count(css(".survey .ring")) == 1
+  land_and_slip(tab, (60.0, 60.0), [])
+  expect tab.count(css(".survey .ring")) == 0 and tab.is_disabled("Undo")
+}

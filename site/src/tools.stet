@@ -27,12 +27,6 @@ pub var anchor: Size? = none
 // Where the mouse, the finger or the keyboard's cursor is.
 pub var aim: Point? = none
 
-// Unlike the pen's, this cursor keeps its place while a form has the focus.
-pub var cursor: Point? = none
-
-const cursor_home = Point(450, 300)
-const cursor_step = 10
-
 // These are generous enough for a finger. A street's takes in its sign and its name.
 const junction_reach = 42
 const street_reach = 60
@@ -120,21 +114,15 @@ pub fn let_go() {
 }
 
 // Abandons a drag, but not a street that's waiting for its second tap.
-pub fn put_down() {
+pub fn drop_grip() {
   if @grip.take() is some(:joining) { @anchor = none }
 }
 
 pub fn cancel() { (@grip, @anchor) = (none, none) }
 
-pub fn move_cursor(east: Int, south: Int) {
-  @cursor = (@cursor else cursor_home).moved(F64(east * cursor_step), F64(south * cursor_step))
-  @aim = @cursor
-}
-
 // Enter taps, and Space picks a junction up. Either one puts it down again.
-pub fn press_at_cursor(picks_up: Bool) {
-  at = @cursor else cursor_home
-  (@cursor, @aim) = (at, at)
+pub fn press_key(at: Point, picks_up: Bool) {
+  @aim = at
   if @grip is not none {
     let_go()
   } else if picks_up and @tool != :street and junction_at(at) is not none {

@@ -183,3 +183,11 @@ test "a mouse's click drops a line that the keyboard has half drawn" {
   player.draw(tab, [(200.0, 500.0)])
   expect tab.count(css(".cone-line")) == 0 and tab.texts(css(".standing")) == ["0 of 6 golds"]
 }
+
+test "the keys do nothing to a line that the pointer is drawing" {
+  tab = open_town("Little Braess")
+  player.drag(tab, across_the_zip)
+  press_all(tab, "down enter space")
+  expect headline(tab) == "Closing The Zip…" and player.cones(tab).last() == "530,235"
+  expect tab.count(css(".cursor")) == 0
+}
