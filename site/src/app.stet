@@ -9,7 +9,7 @@ import ./cars
 import ./commentary
 import ./controls
 import ./frame
-import ./game { Venue }
+import ./game
 import ./guide
 import ./pointer
 import ./report
@@ -18,6 +18,7 @@ import ./scoreboard
 import ./season
 import ./town_bar
 import ./towns { Fixture }
+import ./venue { Venue }
 
 view Page() {
   <frame.Frame held={pointer.held_page} on.keydown.escape={controls.escape()}>
@@ -34,10 +35,10 @@ view Page() {
     <Fixtures/>
     <main>
       <tabs.Panel id="towns" class="stadium">
-        if game.fixture is none { <town_bar.TownBar/> }
+        if venue.fixture is none { <town_bar.TownBar/> }
         <div class="pitch"><board.Board/><commentary.Commentary/></div>
         <div class="stand">
-          if game.is_building {
+          if venue.is_building {
             <builder.Builder/>
           } else {
             <scoreboard.Scoreboard/><roster.Roster/><guide.Key/>
@@ -59,17 +60,17 @@ view Fixtures() {
     id="towns"
     class="fixtures"
     aria-label="Towns"
-    items={if game.venue is :challenge(_) { regulars + [game.venue] } else { regulars }}
-    selected={game.venue}
+    items={if venue.current is :challenge(_) { regulars + [venue.current] } else { regulars }}
+    selected={venue.current}
     on.select={game.visit(value)}
   >
-    view label(venue) {
-      match venue {
+    view label(item) {
+      match item {
         :league(fixture) => <MedalWon fixture={fixture}/>
         :my_town => <span class="crest"><Icon name={icons.hard_hat}/></span>
         :challenge(_) => <span class="crest"><Icon name={icons.swords}/></span>
       }
-      {venue.title()}
+      {item.title()}
     }
   </tabs.Tabs>
 }

@@ -4,13 +4,13 @@ import ./coach
 import ./cones
 import ./controls
 import ./cursor
-import ./game
 import ./geometry { Point, map_height, map_width }
 import ./pointer
 import ./roads
 import ./roster
 import ./scenery
 import ./survey
+import ./venue
 
 const narrow_screen = "(max-width: 600px) and (orientation: portrait)"
 const phone_screen = "{narrow_screen}, (max-height: 480px) and (orientation: landscape)"
@@ -80,12 +80,12 @@ pub view Board() {
 view Layers() {
   <svg
     id="map"
-    class="map town-{game.fixture?.name else "built"}"
+    class="map town-{venue.fixture?.name else "built"}"
     class.turned={@is_turned}
     viewBox={@view_box}
     role="application"
-    aria-label="Map of {game.plan.name}"
-    aria-description={if game.is_building { building_keys } else { playing_keys }}
+    aria-label="Map of {venue.plan.name}"
+    aria-description={if venue.is_building { building_keys } else { playing_keys }}
     tabindex="0"
     on.keydown={press_key(event)}
     on.blur={pointer.abandon()}
@@ -95,18 +95,18 @@ view Layers() {
     on.pointerleave={pointer.hover(none)}
     on.pointercancel={pointer.interrupt(event.id)}
   >
-    <g key={game.venue} transform={@turning}>
+    <g key={venue.current} transform={@turning}>
       <scenery.Scenery/>
       <roads.Roads/>
       <roster.FollowedRoute/>
-      <cars.Cars key={game.plan}>
+      <cars.Cars key={venue.plan}>
         <roads.Places/>
         <coach.Hints/>
         <cones.Cones/>
         // The signs go over the cones, so that a line can't hide their words.
         <roads.Signs is_turned={@is_turned} has_large_names={@has_large_names}/>
       </cars.Cars>
-      if game.is_building { <roads.JunctionNumbers/><survey.Survey/> }
+      if venue.is_building { <roads.JunctionNumbers/><survey.Survey/> }
       <coach.Demonstration has_large_names={@has_large_names}/>
       if cursor.while_playing is some(at) { <circle class="cursor" cx={at.x} cy={at.y} r="11"/> }
     </g>

@@ -1,7 +1,9 @@
 // Draws and animates the cars.
+import ./following
 import ./game
 import ./motion
 import ./roads { Upright }
+import ./venue
 
 pub var is_paused = Window.matches_media("(prefers-reduced-motion: reduce)")
 
@@ -9,12 +11,12 @@ pub fn toggle_pause() { @is_paused = not @is_paused }
 
 // Each town needs its own, so draw this under a key. The cars drive beneath its children.
 pub view Cars(children: view()) {
-  var fleet = motion.set_out(game.shown, game.plan.roads)
+  var fleet = motion.set_out(game.shown, venue.plan.roads)
 
   task follow_switches {
     restart on game.shown.routes
 
-    motion.follow_switches(edit @fleet, game.shown, game.plan.roads)
+    motion.follow_switches(edit @fleet, game.shown, venue.plan.roads)
   }
 
   task drive {
@@ -33,11 +35,11 @@ pub view Cars(children: view()) {
   <g class="fleet">
     for driver, car in @fleet key driver {
       is_blocked = game.shown.is_blocked(driver)
-      spot = car.pose(game.plan.roads).moved_right(if is_blocked { 13.0 } else { 5.5 })
+      spot = car.pose(venue.plan.roads).moved_right(if is_blocked { 13.0 } else { 5.5 })
       <g
-        class="car crew-{game.drivers[driver].crew}"
+        class="car crew-{venue.drivers[driver].crew}"
         class.blocked={is_blocked}
-        class.followed={game.followed == driver}
+        class.followed={following.driver == driver}
         transform={spot.transform()}
       >
         <circle class="hazard" r="12"/>
@@ -51,8 +53,8 @@ pub view Cars(children: view()) {
   </g>
   children()
   if game.latest_switcher is some(driver) {
-    <Upright at={@fleet[driver].pose(game.plan.roads).point()}>
-      <Shout key={driver} name={game.drivers[driver].name}/>
+    <Upright at={@fleet[driver].pose(venue.plan.roads).point()}>
+      <Shout key={driver} name={venue.drivers[driver].name}/>
     </Upright>
   }
 }

@@ -1,22 +1,24 @@
 // Marks on the map that show a player where to draw.
 import ./game
+import ./hints
 import ./pose
 import ./roads { Upright }
 import ./season
+import ./venue
 
 pub view Hints() {
-  for street in game.hinted {
-    spot = pose.middle(game.plan.roads[street].path)
+  for street in hints.streets {
+    spot = pose.middle(venue.plan.roads[street].path)
     <circle class="hint" cx={spot.x} cy={spot.y} r="19"/>
   }
 }
 
 // The first town shows its own answer until it's been won, so that a newcomer sees the gesture.
 pub view Demonstration(has_large_names: Bool) {
-  if game.fixture != :little_braess or season.medal(:little_braess) is not none { return }
+  if venue.fixture != :little_braess or season.medal(:little_braess) is not none { return }
   if game.play is not :waiting { return }
 
-  [start, end] = game.plan.gold_line else return
+  [start, end] = venue.plan.gold_line else return
 
   // The label would cover the start of The Zip's name, if that's large.
   label_x = if has_large_names { 22 } else { 0 }

@@ -2,19 +2,21 @@
 import ./attempt { Attempt }
 import ./cone_line { ConeLine }
 import ./game
+import ./hints
 import ./season
 import ./sharing
 import ./tools
+import ./venue
 import ./wording
 import ./workshop
 
 data Remark { headline: Text, detail: Text }
 
 live remark = match game.play {
-  :waiting if game.is_building => while_building()
+  :waiting if venue.is_building => while_building()
   :waiting => Remark {
     headline: "Drag a line of cones across the streets you want to close.",
-    detail: if game.hinted.is_empty() { story() } else { hint() },
+    detail: if hints.streets.is_empty() { story() } else { hint() },
   }
   :drawing(stroke, _) => while_drawing(stroke.line)
   :missed(_) => Remark {
@@ -28,32 +30,28 @@ live remark = match game.play {
   :playing(go) => while_playing(go)
 }
 
-live crossed_names = game.plan.street_names(game.crossed)
-live stranding = "{wording.people(game.drivers, game.stranded)} would have no way home."
+live crossed_names = venue.plan.street_names(game.crossed)
+live stranding = "{wording.people(venue.drivers, game.stranded)} would have no way home."
 
 fn story() -> Text {
-  match game.venue {
-    :league(_) => game.plan.story
+  match venue.current {
+    :league(_) => venue.plan.story
     :my_town => "There are no medals here, and only your own best to beat."
     :challenge(dare) => "A friend's line saves {dare.gold_minutes.with_noun("minute", "minutes")} here. Can you beat it?"
   }
 }
 
 fn hint() -> Text {
-  opening = "Gold takes {game.gold_streets.size.with_noun("street", "streets")}"
-  names = game.plan.street_names(game.hinted).join(", ")
-  if game.hinted == game.gold_streets {
-    "{opening}: {names}."
-  } else {
-    "{opening}, including {names}."
-  }
+  opening = "Gold takes {hints.gold_streets.size.with_noun("street", "streets")}"
+  names = venue.plan.street_names(hints.streets).join(", ")
+  if hints.have_run_out { "{opening}: {names}." } else { "{opening}, including {names}." }
 }
 
 fn while_building() -> Remark {
-  headline = if game.is_unfinished {
+  headline = if venue.is_unfinished {
     "This town can't be played yet. {wording.missing(workshop.town)}"
   } else {
-    "Ready to play. The usual evening takes {game.usual.total_minutes().with_commas()} min in all."
+    "Ready to play. The usual evening takes {venue.usual.total_minutes().with_commas()} min in all."
   }
 
   detail = match (tools.objection, tools.anchor) {
@@ -73,7 +71,7 @@ fn while_drawing(line: ConeLine) -> Remark {
 }
 
 fn triumph(minutes_saved: Int) -> Text {
-  :challenge(dare) = game.venue else return ""
+  :challenge(dare) = venue.current else return ""
   lead = minutes_saved - dare.gold_minutes
   if lead > 0 {
     " You beat the challenge by {lead.with_noun("minute", "minutes")}."
@@ -93,7 +91,7 @@ fn while_playing(go: Attempt) -> Remark {
   }
 
   detail = match go.switches.last() {
-    some(switch) => wording.switched(game.plan, switch, go.now.routes[switch.driver])
+    some(switch) => wording.switched(venue.plan, switch, go.now.routes[switch.driver])
     none => "You closed {closed}."
   }
 
@@ -103,35 +101,35 @@ fn while_playing(go: Attempt) -> Remark {
 pub view Commentary() {
   <div
     class="commentary"
-    class.foul={not game.stranded.is_empty() or game.is_unfinished}
+    class.foul={not game.stranded.is_empty() or venue.is_unfinished}
     tabindex="-1"
   >
     <div class="words">
       <p class="headline" role="status">{@remark.headline}</p>
       <p class="detail">{@remark.detail}</p>
     </div>
-    if game.play is not :drawing(_, _) and not game.is_building { <Choices/> }
+    if game.play is not :drawing(_, _) and not venue.is_building { <Choices/> }
   </div>
 }
 
 // The score can arrive just as Skip is pressed, so whatever takes its place is harmless.
 view Choices() {
-  if not game.is_switching and game.medal is not some(:gold) and game.hinted != game.gold_streets {
+  if not game.is_switching and game.medal is not some(:gold) and not hints.have_run_out {
     <button on.click={game.give_hint()}>"Hint"</button>
   }
   if game.line is not none {
     <button on.click={game.clear()}>"Clear"</button>
-  } else if game.best_line is some(best) {
+  } else if venue.best_line is some(best) {
     <button on.click={game.try_line(best)}>"My best line"</button>
   }
   if game.medal is some(:gold)
-      and game.fixture is some(here)
+      and venue.fixture is some(here)
       and here.next_to_win(season.golds) is some(next) {
     <button class="primary" on.click={game.visit(:league(next))}>"Next town"</button>
   }
   if game.is_switching {
     <button class="last" on.click={game.skip_to_score()}>"Skip to the score"</button>
-  } else if game.final_score is not none and game.fixture is some(here) {
+  } else if game.final_score is not none and venue.fixture is some(here) {
     <button class="last" on.click={sharing.share_line(here)}>"Share this line"</button>
   } else if game.challenge_on_offer is some(dare) {
     <button class="last" on.click={sharing.challenge_a_friend(dare)}>"Challenge a friend"</button>

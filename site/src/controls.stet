@@ -5,8 +5,9 @@ import ./game
 import ./geometry { Point }
 import ./mode { Mode }
 import ./tools
+import ./venue
 
-pub live mode: Mode = if game.is_building { :building } else { :playing }
+pub live mode: Mode = if venue.is_building { :building } else { :playing }
 
 // A drag is a `grab`, any number of `drag_to`s and a `let_go`. The last two are the keyboard's.
 pub type Gesture =

@@ -3,14 +3,16 @@ import widgets/toasts
 import ./attempt { Attempt }
 import ./challenge { Challenge }
 import ./cone_line { ConeLine }
+import ./following
 import ./geometry { Point }
+import ./hints
 import ./score { Medal }
 import ./season
 import ./sharing
 import ./stroke { Stroke, can_carry_on }
-import ./town { Town }
 import ./towns { Fixture }
 import ./traffic { Stranded }
+import ./venue { Venue }
 import ./wording
 import ./workshop
 
@@ -22,65 +24,10 @@ pub type Play =
   | refused(ConeLine)
   | playing(Attempt)
 
-// Each venue has a tab. A challenge is gone once the player leaves it.
-pub type Venue = league(Fixture) | my_town | challenge(Challenge)
-
-pub fn Venue.title(self) -> Text {
-  match self {
-    :league(place) => place.town().name
-    :my_town => "My town"
-    :challenge(_) => "Challenge"
-  }
-}
-
-// What gold asks for, and the streets that win it.
-pub data Gold { minutes: Int, streets: List<Size> }
-
-pub var venue = Venue.league(:little_braess)
 pub var play = Play.waiting
-
-var has_chosen_to_build = false
-
-// The driver whose route is picked out on the map.
-pub var followed: Size? = none
-var hints_given: Size = 0
 
 // Whether the line in play came in a link. That's someone else's work, so its medal isn't kept.
 var is_shared = false
-
-pub live fixture: Fixture? = if @venue is :league(place) { place } else { none }
-
-pub live plan = match @venue {
-  :league(place) => place.town()
-  :my_town => workshop.town.town()
-  :challenge(dare) => dare.town.town()
-}
-
-// An unfinished town can only be built, and has nobody on its streets.
-pub live is_unfinished = @venue is :my_town and not workshop.town.is_finished()
-pub live is_building = @has_chosen_to_build or @is_unfinished
-live peopled = if @is_unfinished { Town { ..@plan, crews: [] } } else { @plan }
-
-pub live drivers = @peopled.drivers()
-pub live usual = @peopled.usual_traffic()
-
-pub live gold: Gold? = match @venue {
-  :league(_) => Gold {
-    minutes: @plan.gold_minutes,
-    streets: @plan.crossed_by(ConeLine.through(@plan.gold_line)),
-  }
-  :my_town => none
-  :challenge(dare) => Gold { minutes: dare.gold_minutes, streets: @plan.crossed_by(dare.line) }
-}
-
-pub live best_line: ConeLine? = match @venue {
-  :league(place) => season.best_line(place)
-  :my_town => workshop.best_line
-  :challenge(_) => none
-}
-
-pub live gold_streets: List<Size> = @gold?.streets else []
-pub live hinted: List<Size> = @gold_streets[..min(@hints_given, @gold_streets.size)]
 
 pub live line: ConeLine? = match @play {
   :waiting => none
@@ -92,8 +39,8 @@ pub live line: ConeLine? = match @play {
 pub live finished_line: ConeLine? = if @play is :drawing(_, _) { none } else { @line }
 
 // These two follow the line while it's being drawn, so the player can see what it would do.
-pub live crossed: List<Size> = if @line is some(laid) { @plan.crossed_by(laid) } else { [] }
-pub live stranded = @usual.stranded_by(@crossed)
+pub live crossed: List<Size> = if @line is some(laid) { venue.plan.crossed_by(laid) } else { [] }
+pub live stranded = venue.usual.stranded_by(@crossed)
 
 // The streets that are drawn as closed. A line that has been refused closes none.
 pub live coned_off: List<Size> = if @play is :refused(_) { [] } else { @crossed }
@@ -101,7 +48,7 @@ pub live coned_off: List<Size> = if @play is :refused(_) { [] } else { @crossed 
 pub live final_score = if @play is :playing(go) { go.score } else { none }
 pub live minutes_saved = @final_score?.minutes_saved() else 0
 
-pub live medal: Medal? = if @gold is some(goal) {
+pub live medal: Medal? = if venue.gold is some(goal) {
   Medal.earned(@minutes_saved, goal.minutes)
 } else {
   none
@@ -110,7 +57,7 @@ pub live medal: Medal? = if @gold is some(goal) {
 pub live is_medal_withheld = @is_shared and @medal is not none
 
 // What the line on the map would ask of a friend. The league's lines are shared instead.
-pub live challenge_on_offer: Challenge? = match (@venue, @play) {
+pub live challenge_on_offer: Challenge? = match (venue.current, @play) {
   (:my_town, :playing(go)) if @minutes_saved > 0 => Challenge.of(workshop.town, go.line)
   (:challenge(dare), :playing(go)) if @minutes_saved > 0 => Challenge.of(dare.town, go.line)
   else => none
@@ -125,43 +72,36 @@ pub live latest_switcher = if @is_switching and @play is :playing(go) {
 }
 
 // The traffic that's on the map.
-pub live shown = if @play is :playing(go) { go.now } else { @usual }
+pub live shown = if @play is :playing(go) { go.now } else { venue.usual }
 
 // The attempt that's being scored is for the town and the closures that the page shows.
 tested claim if @play is :playing(go) {
-  go.before == @usual and go.now.closed == @coned_off and not @coned_off.is_empty()
+  go.before == venue.usual and go.now.closed == @coned_off and not @coned_off.is_empty()
 }
 
 tested claim if @play is :refused(_) { not @stranded.is_empty() }
-tested claim if @is_building { @venue is :my_town and @play is :waiting }
+tested claim if venue.is_building { venue.current is :my_town and @play is :waiting }
 
 pub fn visit(next: Venue) {
-  if next == @venue { return }
+  if next == venue.current { return }
 
   // This comes first, so that the line is entered for the town where it was drawn.
   clear()
-  if @venue is :challenge(_) { sharing.forget_challenge() }
-  @venue = next
-  @followed = none
-  @hints_given = 0
-  @has_chosen_to_build = false
+  if venue.current is :challenge(_) { sharing.forget_challenge() }
+  venue.switch_to(next)
+  following.stop()
+  hints.start_over()
 }
 
 pub fn build() {
   visit(:my_town)
   clear()
-  @followed = none
-  @has_chosen_to_build = true
-}
-
-pub fn stop_building() { @has_chosen_to_build = false }
-
-pub fn toggle_following(driver: Size) {
-  @followed = if @followed == driver { none } else { driver }
+  following.stop()
+  venue.start_building()
 }
 
 pub fn give_hint() {
-  @hints_given += 1
+  hints.give()
   clear()
 }
 
@@ -175,7 +115,10 @@ pub fn clear() {
 }
 
 // This is for a line whose town has changed under it, which leaves nowhere to enter it.
-pub fn drop_line() { (@play, @followed) = (:waiting, none) }
+pub fn drop_line() {
+  @play = :waiting
+  following.stop()
+}
 
 // Carries on the finished line if its last cone is within reach, and otherwise starts a new one.
 pub fn start_line(start: Point) {
@@ -203,22 +146,25 @@ pub fn finish_line() {
   if stroke.line != stroke.before { sharing.forget_link() }
 
   // A link's line is someone else's work until it closes a street that it didn't come with.
-  try_line(stroke.line, is_from_link: @is_shared and @crossed == @plan.crossed_by(stroke.before))
+  try_line(
+    stroke.line,
+    is_from_link: @is_shared and @crossed == venue.plan.crossed_by(stroke.before),
+  )
 }
 
 // Every line starts from the same usual evening, so the same line always gets the same score.
 pub fn try_line(laid: ConeLine, is_from_link: Bool = false) {
   @is_shared = is_from_link
-  if @plan.crossed_by(laid).is_empty() {
+  if venue.plan.crossed_by(laid).is_empty() {
     @play = :missed(laid)
   } else {
-    @play = Play.playing(Attempt(@plan, laid)) catch Stranded(_) { Play.refused(laid) }
+    @play = Play.playing(Attempt(venue.plan, laid)) catch Stranded(_) { Play.refused(laid) }
   }
 }
 
 // This is for a page that has just opened, so there's nothing to move on from.
 pub fn replay_shared(place: Fixture, laid: ConeLine) {
-  @venue = :league(place)
+  venue.switch_to(:league(place))
   try_line(laid, is_from_link: true)
 }
 
@@ -231,13 +177,13 @@ pub fn skip_to_score() -> ignorable Bool {
 fn score_unseen() {
   is_new_best = skip_to_score()
   if is_new_best {
-    toasts.show(wording.new_best(@venue.title(), @minutes_saved), kind: :success)
+    toasts.show(wording.new_best(venue.current.title(), @minutes_saved), kind: :success)
   }
 }
 
 fn enter_any_score() -> ignorable Bool {
   if @play is :playing(go) and go.score is some(final) and not @is_shared {
-    return match @venue {
+    return match venue.current {
       :league(place) => season.enter(place, go.line, final.minutes_saved())
       :my_town => workshop.enter(go.line)
       :challenge(_) => false

@@ -3,10 +3,11 @@ import extra/data_table
 import ./cohorts { Cohort }
 import ./game
 import ./score { Outcome }
+import ./venue
 import ./wording
 
 live rows: List<Cohort> = if game.play is :playing(go) and go.score is some(final) {
-  cohorts.group(game.plan, go, final)
+  cohorts.group(venue.plan, go, final)
 } else {
   []
 }

@@ -5,12 +5,13 @@ import ./geometry { Point }
 import ./pose { Pose }
 import ./signposts
 import ./town { Trade }
+import ./venue
 
 pub view Roads() {
-  for road in game.plan.roads key road.name {
+  for road in venue.plan.roads key road.name {
     <path class="curb {road.street.kind.name}" d={pose.outline(road.path)}/>
   }
-  for street, road in game.plan.roads key road.name {
+  for street, road in venue.plan.roads key road.name {
     outline = pose.outline(road.path)
 
     // A lane goes from cream to red as it fills. roads.css colors the other streets.
@@ -20,7 +21,7 @@ pub view Roads() {
       <path class="markings" d={outline}/>
     </g>
   }
-  for i, junction in game.plan.junctions key i {
+  for i, junction in venue.plan.junctions key i {
     <circle class="junction" cx={junction.x} cy={junction.y} r="19"/>
     <circle class="island" cx={junction.x} cy={junction.y} r="4"/>
   }
@@ -28,7 +29,7 @@ pub view Roads() {
 
 // `is_turned` says that the whole map is on its side, so that the names can stay right side up.
 pub view Signs(is_turned: Bool, has_large_names: Bool) {
-  live posts = signposts.place(game.plan.roads, has_large_names: has_large_names)
+  live posts = signposts.place(venue.plan.roads, has_large_names: has_large_names)
 
   // A phone draws the map at about 0.6 of its size, and a name needs 9 pixels on the screen.
   name_size = if has_large_names { 15.5 } else { 11.5 }
@@ -39,7 +40,7 @@ pub view Signs(is_turned: Bool, has_large_names: Bool) {
     <g class="name-outlines" font-size={name_size} aria-hidden="true">
       for street, post in @posts key street {
         <text transform={right_side_up(post.name, is_turned).transform()}>
-          {game.plan.roads[street].name}
+          {venue.plan.roads[street].name}
         </text>
       }
     </g>
@@ -49,7 +50,7 @@ pub view Signs(is_turned: Bool, has_large_names: Bool) {
     is_closed = game.coned_off.has(Size(street))
     <g class="signpost" class.closed={is_closed}>
       <text class="name" font-size={name_size} transform={name_pose.transform()}>
-        {game.plan.roads[street].name}
+        {venue.plan.roads[street].name}
       </text>
       <Upright at={post.sign}>
         <rect x="-26" y="-17" width="52" height="34" rx="8"/>
@@ -57,7 +58,7 @@ pub view Signs(is_turned: Bool, has_large_names: Bool) {
           if is_closed { "Shut" } else { "{game.shown.street_minutes(street)} min" }
         </text>
         <text class="cars" y="8">
-          if game.is_unfinished {
+          if venue.is_unfinished {
             "if empty"
           } else {
             {game.shown.counts[street].with_noun("car", "cars")}
@@ -74,13 +75,13 @@ fn right_side_up(name: Pose, is_turned: Bool) -> Pose {
 }
 
 pub view Places() {
-  for index, crew in game.plan.crews key index {
+  for index, crew in venue.plan.crews key index {
     <g class="place crew-{index}">
-      <Upright at={game.plan.junctions[crew.work]}>
+      <Upright at={venue.plan.junctions[crew.work]}>
         <rect class="building" x="-26" y="-26" width="52" height="52" rx="9"/>
         <Badge trade={crew.trade} label={crew.trade.workplace}/>
       </Upright>
-      <Upright at={game.plan.junctions[crew.home]}>
+      <Upright at={venue.plan.junctions[crew.home]}>
         <path class="building" d="M -24 26 V -8 H -31 L 0 -35 L 31 -8 H 24 V 26 Z"/>
         <Badge trade={crew.trade} label="Home"/>
       </Upright>
@@ -90,8 +91,8 @@ pub view Places() {
 
 // While a town is being built, the forms know its junctions by these.
 pub view JunctionNumbers() {
-  for junction, at in game.plan.junctions key junction {
-    is_built_on = game.plan.crews.any(crew => crew.work == junction or crew.home == junction)
+  for junction, at in venue.plan.junctions key junction {
+    is_built_on = venue.plan.crews.any(crew => crew.work == junction or crew.home == junction)
     <Upright at={at}>
       <g class="junction-number" transform={if is_built_on { "translate(27 -25)" }}>
         <circle r="12"/>

@@ -1,8 +1,10 @@
 // A tile for each driver. It shows their trip, or what the line did to it once the score is in.
+import ./following
 import ./game
 import ./pose
 import ./roads { TradeIcon }
 import ./score { Outcome }
+import ./venue
 import ./wording
 
 pub view Roster() {
@@ -14,11 +16,11 @@ pub view Roster() {
         "Change in each driver's minutes"
       }
     </h2>
-    for index, crew in game.plan.crews key index {
+    for index, crew in venue.plan.crews key index {
       <div class="crew crew-{index}">
         <h3><TradeIcon trade={crew.trade}/>{crew.trade.crew}</h3>
         <div class="tiles">
-          for driver, person in game.drivers if person.crew == index key driver {
+          for driver, person in venue.drivers if person.crew == index key driver {
             <Tile driver={driver}/>
           }
         </div>
@@ -36,9 +38,9 @@ view Tile(driver: Size) {
     class.scored={@change is not none}
     class.stuck={is_stuck(driver)}
     aria-label={describe(driver)}
-    aria-pressed={game.followed == driver}
+    aria-pressed={following.driver == driver}
     data-tip={describe(driver)}
-    on.click={game.toggle_following(driver)}
+    on.click={following.toggle(driver)}
   >
     if @change is some(minutes) {
       {wording.signed(minutes)}
@@ -53,7 +55,7 @@ view Tile(driver: Size) {
 fn is_stuck(driver: Size) -> Bool { game.stranded.has(driver) or game.shown.is_blocked(driver) }
 
 fn describe(driver: Size) -> Text {
-  name = game.drivers[driver].name
+  name = venue.drivers[driver].name
   if game.final_score is some(final) {
     return "{name}: {final.trips[driver].before} → {final.trips[driver].after} min"
   }
@@ -64,23 +66,23 @@ fn describe(driver: Size) -> Text {
 }
 
 fn caption() -> Text {
-  driver = game.followed else return "Pick a driver to see their route."
+  driver = following.driver else return "Pick a driver to see their route."
   route = game.shown.routes[driver]
-  key = if route == game.usual.routes[driver] { "" } else { " The old route is dotted." }
-  "{describe(driver)}, by {game.plan.street_names(route).join(", ")}.{key}"
+  key = if route == venue.usual.routes[driver] { "" } else { " The old route is dotted." }
+  "{describe(driver)}, by {venue.plan.street_names(route).join(", ")}.{key}"
 }
 
 // Goes on the map, over the roads.
 pub view FollowedRoute() {
-  driver = game.followed else return
+  driver = following.driver else return
 
   <g class="trace">
-    <path class="old" d={outline(game.usual.routes[driver])}/>
+    <path class="old" d={outline(venue.usual.routes[driver])}/>
     <path class="edge" d={outline(game.shown.routes[driver])}/>
     <path class="current" d={outline(game.shown.routes[driver])}/>
   </g>
 }
 
 fn outline(route: [Size]) -> Text {
-  route.map(street => pose.outline(game.plan.roads[street].path)).join(" ")
+  route.map(street => pose.outline(venue.plan.roads[street].path)).join(" ")
 }

@@ -1,13 +1,13 @@
 // Draws the water, the houses and the trees.
-import ./game
 import ./landscape
 import ./pose
+import ./venue
 
 pub view Scenery() {
-  live land = if game.fixture is some(fixture) {
+  live land = if venue.fixture is some(fixture) {
     landscape.of_league(fixture)
   } else {
-    landscape.of_built(game.plan)
+    landscape.of_built(venue.plan)
   }
 
   if @land.water is some(water) {

@@ -2,6 +2,7 @@
 import icons { Icon }
 import ./game
 import ./score { Medal, Outcome }
+import ./venue
 import ./wording
 import ./workshop
 
@@ -11,13 +12,13 @@ pub view Scoreboard() {
   <section class="panel" aria-label="Scoreboard">
     <h2>"Average trip home"</h2>
     <div class="sides">
-      <div class="side before"><Figures title="Before" total={game.usual.total_minutes()}/></div>
+      <div class="side before"><Figures title="Before" total={venue.usual.total_minutes()}/></div>
       <div class="side after {(@outcome else :same).name}">
         <Figures title="After" total={game.final_score?.total_after()}/>
       </div>
     </div>
     <Tally/>
-    if game.gold is some(gold) { <Medals gold_minutes={gold.minutes}/> } else { <MyBest/> }
+    if venue.gold is some(gold) { <Medals gold_minutes={gold.minutes}/> } else { <MyBest/> }
     if game.is_medal_withheld {
       <p class="withheld" role="status">
         "This medal isn't kept, because the line came from a link. Drawing it yourself would count."
@@ -29,7 +30,7 @@ pub view Scoreboard() {
 view Figures(title: Str, total: Int?) {
   <h3>{title}</h3>
   if total is some(minutes) {
-    <p class="average">{wording.average(minutes, game.drivers.size)}<small>" min"</small></p>
+    <p class="average">{wording.average(minutes, venue.drivers.size)}<small>" min"</small></p>
     <p class="total">"{minutes.with_commas()} min in all"</p>
   } else {
     <p class="average" class.pending={game.is_switching}>"?"</p>

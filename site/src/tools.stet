@@ -2,9 +2,9 @@
 import widgets/toasts
 import ./edits { Edit }
 import ./forms
-import ./game
 import ./geometry { Point }
 import ./suggestions
+import ./venue
 import ./wording
 import ./workshop
 
@@ -46,7 +46,7 @@ pub live intent: Edit? = match (@aim, @grip) {
 pub live objection = @intent?.breach_in(workshop.town)
 
 task start_afresh {
-  restart on workshop.town, game.is_building, @tool
+  restart on workshop.town, venue.is_building, @tool
 
   cancel()
   @aim = none

@@ -2,14 +2,15 @@
 import icons { Icon }
 import ./game
 import ./tools { Tool }
+import ./venue
 import ./workshop
 
 pub view TownBar() {
   <div class="town-bar" tabindex="-1">
-    if game.venue is :my_town { <Modes/> }
-    <h2 class="town-name">{game.plan.name}</h2>
-    if game.is_building { <Tools/> }
-    if game.venue is :challenge(dare) {
+    if venue.current is :my_town { <Modes/> }
+    <h2 class="town-name">{venue.plan.name}</h2>
+    if venue.is_building { <Tools/> }
+    if venue.current is :challenge(dare) {
       <button on.click={workshop.copy_in(dare.town)}>"Copy to My town"</button>
     }
   </div>
@@ -17,13 +18,13 @@ pub view TownBar() {
 
 view Modes() {
   <div class="segmented" role="group" aria-label="Mode">
-    <button aria-pressed={game.is_building} on.click={game.build()}>
+    <button aria-pressed={venue.is_building} on.click={game.build()}>
       <Icon name={icons.hammer}/>"Build"
     </button>
     <button
-      aria-pressed={not game.is_building}
-      disabled={game.is_unfinished}
-      on.click={game.stop_building()}
+      aria-pressed={not venue.is_building}
+      disabled={venue.is_unfinished}
+      on.click={venue.stop_building()}
     >
       <Icon name={icons.traffic_cone}/>"Play"
     </button>

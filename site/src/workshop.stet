@@ -11,6 +11,7 @@ import ./game
 import ./my_town { MyTown, play_alike }
 import ./town_file { TownFile }
 import ./towns { Fixture }
+import ./venue
 import ./wording
 
 const first_town = MyTown { town: Blueprint.copy_of(Fixture.little_braess.town()) }
@@ -39,12 +40,12 @@ fn keep(next: MyTown) {
 // Takes in whatever another tab has saved.
 fn catch_up() {
   newest = @saved.value.opened()
-  if game.venue is :my_town and not play_alike(newest.town, @town) { game.drop_line() }
+  if venue.current is :my_town and not play_alike(newest.town, @town) { game.drop_line() }
   if newest.town != @town {
     // Undo, or a form that's open, would erase the other tab's work.
     @history.clear()
     forms.close()
-    if game.is_building { toasts.show("My town was changed in another tab.") }
+    if venue.is_building { toasts.show("My town was changed in another tab.") }
   }
 
   @mine = newest
