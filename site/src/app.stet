@@ -11,6 +11,7 @@ import ./controls
 import ./frame
 import ./game
 import ./guide
+import ./play
 import ./pointer
 import ./report
 import ./roster
@@ -44,7 +45,7 @@ view Page() {
             <scoreboard.Scoreboard/><roster.Roster/><guide.Key/>
           }
         </div>
-        if game.final_score is not none { <report.Report/> }
+        if play.final_score is not none { <report.Report/> }
       </tabs.Panel>
     </main>
     <dialog.ConfirmDialog/>

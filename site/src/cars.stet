@@ -1,7 +1,7 @@
 // Draws and animates the cars.
 import ./following
-import ./game
 import ./motion
+import ./play
 import ./roads { Upright }
 import ./venue
 
@@ -11,12 +11,12 @@ pub fn toggle_pause() { @is_paused = not @is_paused }
 
 // Each town needs its own, so draw this under a key. The cars drive beneath its children.
 pub view Cars(children: view()) {
-  var fleet = motion.set_out(game.shown, venue.plan.roads)
+  var fleet = motion.set_out(play.shown, venue.plan.roads)
 
   task follow_switches {
-    restart on game.shown.routes
+    restart on play.shown.routes
 
-    motion.follow_switches(edit @fleet, game.shown, venue.plan.roads)
+    motion.follow_switches(edit @fleet, play.shown, venue.plan.roads)
   }
 
   task drive {
@@ -27,14 +27,14 @@ pub view Cars(children: view()) {
       now = await Window.next_frame()
 
       // A hidden tab gets no frames, so a long gap counts as a short one.
-      motion.drive(edit @fleet, min(now - last_frame, 50.0) / 1000.0, game.shown)
+      motion.drive(edit @fleet, min(now - last_frame, 50.0) / 1000.0, play.shown)
       last_frame = now
     }
   }
 
   <g class="fleet">
     for driver, car in @fleet key driver {
-      is_blocked = game.shown.is_blocked(driver)
+      is_blocked = play.shown.is_blocked(driver)
       spot = car.pose(venue.plan.roads).moved_right(if is_blocked { 13.0 } else { 5.5 })
       <g
         class="car crew-{venue.drivers[driver].crew}"
@@ -52,7 +52,7 @@ pub view Cars(children: view()) {
     }
   </g>
   children()
-  if game.latest_switcher is some(driver) {
+  if play.latest_switcher is some(driver) {
     <Upright at={@fleet[driver].pose(venue.plan.roads).point()}>
       <Shout key={driver} name={venue.drivers[driver].name}/>
     </Upright>

@@ -1,6 +1,6 @@
 // Marks on the map that show a player where to draw.
-import ./game
 import ./hints
+import ./play
 import ./pose
 import ./roads { Upright }
 import ./season
@@ -16,7 +16,7 @@ pub view Hints() {
 // The first town shows its own answer until it's been won, so that a newcomer sees the gesture.
 pub view Demonstration(has_large_names: Bool) {
   if venue.fixture != :little_braess or season.medal(:little_braess) is not none { return }
-  if game.play is not :waiting { return }
+  if play.stage is not :waiting { return }
 
   [start, end] = venue.plan.gold_line else return
 

@@ -3,6 +3,7 @@ import ./attempt { Attempt }
 import ./cone_line { ConeLine }
 import ./game
 import ./hints
+import ./play
 import ./season
 import ./sharing
 import ./tools
@@ -12,26 +13,26 @@ import ./workshop
 
 data Remark { headline: Text, detail: Text }
 
-live remark = match game.play {
+live remark = match play.stage {
   :waiting if venue.is_building => while_building()
   :waiting => Remark {
     headline: "Drag a line of cones across the streets you want to close.",
     detail: if hints.streets.is_empty() { story() } else { hint() },
   }
   :drawing(stroke, _) => while_drawing(stroke.line)
-  :missed(_) => Remark {
+  :missed(_, _) => Remark {
     headline: "That line crosses no street.",
     detail: "Start on one side of a street, and let go on the other.",
   }
-  :refused(_) => Remark {
+  :refused(_, _) => Remark {
     headline: "Refused! {@stranding}",
     detail: "No street was closed. Draw another line.",
   }
-  :playing(go) => while_playing(go)
+  :playing(go, _) => while_playing(go)
 }
 
-live crossed_names = venue.plan.street_names(game.crossed)
-live stranding = "{wording.people(venue.drivers, game.stranded)} would have no way home."
+live crossed_names = venue.plan.street_names(play.crossed)
+live stranding = "{wording.people(venue.drivers, play.stranded)} would have no way home."
 
 fn story() -> Text {
   match venue.current {
@@ -65,8 +66,8 @@ fn while_building() -> Remark {
 
 fn while_drawing(line: ConeLine) -> Remark {
   detail = "{line.cones_left().with_noun("cone", "cones")} left. Escape cancels."
-  if not game.stranded.is_empty() { return Remark { headline: "Careful! {@stranding}", detail } }
-  if game.crossed.is_empty() { return Remark { headline: "Laying cones…", detail } }
+  if not play.stranded.is_empty() { return Remark { headline: "Careful! {@stranding}", detail } }
+  if play.crossed.is_empty() { return Remark { headline: "Laying cones…", detail } }
   Remark { headline: "Closing {wording.short_list(@crossed_names)}…", detail }
 }
 
@@ -101,39 +102,39 @@ fn while_playing(go: Attempt) -> Remark {
 pub view Commentary() {
   <div
     class="commentary"
-    class.foul={not game.stranded.is_empty() or venue.is_unfinished}
+    class.foul={not play.stranded.is_empty() or venue.is_unfinished}
     tabindex="-1"
   >
     <div class="words">
       <p class="headline" role="status">{@remark.headline}</p>
       <p class="detail">{@remark.detail}</p>
     </div>
-    if game.play is not :drawing(_, _) and not venue.is_building { <Choices/> }
+    if play.stage is not :drawing(_, _) and not venue.is_building { <Choices/> }
   </div>
 }
 
 // The score can arrive just as Skip is pressed, so whatever takes its place is harmless.
 view Choices() {
-  if not game.is_switching and game.medal is not some(:gold) and not hints.have_run_out {
+  if not play.is_switching and play.medal is not some(:gold) and not hints.have_run_out {
     <button on.click={game.give_hint()}>"Hint"</button>
   }
-  if game.line is not none {
+  if play.line is not none {
     <button on.click={game.clear()}>"Clear"</button>
   } else if venue.best_line is some(best) {
-    <button on.click={game.try_line(best)}>"My best line"</button>
+    <button on.click={play.try_line(best, :player)}>"My best line"</button>
   }
-  if game.medal is some(:gold)
+  if play.medal is some(:gold)
       and venue.fixture is some(here)
       and here.next_to_win(season.golds) is some(next) {
     <button class="primary" on.click={game.visit(:league(next))}>"Next town"</button>
   }
-  if game.is_switching {
+  if play.is_switching {
     <button class="last" on.click={game.skip_to_score()}>"Skip to the score"</button>
-  } else if game.final_score is not none and venue.fixture is some(here) {
+  } else if play.final_score is not none and venue.fixture is some(here) {
     <button class="last" on.click={sharing.share_line(here)}>"Share this line"</button>
-  } else if game.challenge_on_offer is some(dare) {
+  } else if play.challenge_on_offer is some(dare) {
     <button class="last" on.click={sharing.challenge_a_friend(dare)}>"Challenge a friend"</button>
-  } else if game.final_score is not none {
+  } else if play.final_score is not none {
     <span class="last"></span>
   }
 }

@@ -1,19 +1,19 @@
 // Draws the player's line.
-import ./game
 import ./geometry { Point }
+import ./play
 import ./roads { Upright }
 import ./stroke { reach }
 
 pub view Cones() {
-  line = game.line else return
+  line = play.line else return
 
   <g
     class="cone-line"
-    class.cheering={game.minutes_saved > 0}
-    class.refused={game.play is :refused(_)}
-    class.stranding={not game.stranded.is_empty()}
+    class.cheering={play.minutes_saved > 0}
+    class.refused={play.stage is :refused(_, _)}
+    class.stranding={not play.stranded.is_empty()}
   >
-    if game.finished_line is not none { <Ring at={line.tip()}/> }
+    if play.finished_line is not none { <Ring at={line.tip()}/> }
     <polyline points={line.cones.map(cone => "{cone.x},{cone.y}").join(" ")}/>
     for i, cone in line.cones key i {
       <Upright at={cone}><Cone place={i}/></Upright>

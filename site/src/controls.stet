@@ -4,6 +4,7 @@ import ./cursor
 import ./game
 import ./geometry { Point }
 import ./mode { Mode }
+import ./play
 import ./tools
 import ./venue
 
@@ -30,14 +31,14 @@ fn lay_cones(gesture: Gesture) {
   match gesture {
     :hover(_) | :tap(_) => {}
     :grab(at) => game.start_line(at)
-    :drag_to(at) | :cursor_to(at) => game.extend_line(at)
+    :drag_to(at) | :cursor_to(at) => play.extend_stroke(at)
     :let_go => game.finish_line()
-    :key_at(_, _) if game.play is :drawing(_, _) => game.finish_line()
+    :key_at(_, _) if play.stage is :drawing(_, _) => game.finish_line()
     :key_at(at, _) => {
       game.start_line(at)
 
       // A line that's carried on may end a little way from the cursor.
-      game.extend_line(at)
+      play.extend_stroke(at)
     }
   }
 }
@@ -62,11 +63,11 @@ pub fn press_at_cursor(is_space: Bool) { follow(:key_at(cursor.show(@mode), is_s
 pub fn abandon() {
   cursor.put_away()
   tools.drop_grip()
-  game.cancel_line()
+  play.cancel_stroke()
 }
 
 // Escape leaves the cursor, but also forgets a street that's waiting for its second tap.
 pub fn escape() {
-  game.cancel_line()
+  play.cancel_stroke()
   tools.cancel()
 }

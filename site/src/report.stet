@@ -1,12 +1,12 @@
 // The match report, which names the drivers who gained and those who paid.
 import extra/data_table
 import ./cohorts { Cohort }
-import ./game
+import ./play
 import ./score { Outcome }
 import ./venue
 import ./wording
 
-live rows: List<Cohort> = if game.play is :playing(go) and go.score is some(final) {
+live rows: List<Cohort> = if play.stage is :playing(go, _) and go.score is some(final) {
   cohorts.group(venue.plan, go, final)
 } else {
   []

@@ -1,7 +1,7 @@
 // Draws the streets, their signs, and the places that people drive between.
 import icons { Icon }
-import ./game
 import ./geometry { Point }
+import ./play
 import ./pose { Pose }
 import ./signposts
 import ./town { Trade }
@@ -15,8 +15,8 @@ pub view Roads() {
     outline = pose.outline(road.path)
 
     // A lane goes from cream to red as it fills. roads.css colors the other streets.
-    jam = min(game.shown.counts[street], 18)
-    <g class="road {road.street.kind.name}" class.closed={game.coned_off.has(Size(street))}>
+    jam = min(play.shown.counts[street], 18)
+    <g class="road {road.street.kind.name}" class.closed={play.coned_off.has(Size(street))}>
       <path class="surface" d={outline} stroke="hsl({54 - 3 * jam} 82% {92 - 2 * jam}%)"/>
       <path class="markings" d={outline}/>
     </g>
@@ -36,7 +36,7 @@ pub view Signs(is_turned: Bool, has_large_names: Bool) {
 
   // A name has no board, so an outline sets it off from the cones. These go under all of the signs,
   // which may overlap a name in a built town.
-  if game.line is not none {
+  if play.line is not none {
     <g class="name-outlines" font-size={name_size} aria-hidden="true">
       for street, post in @posts key street {
         <text transform={right_side_up(post.name, is_turned).transform()}>
@@ -47,7 +47,7 @@ pub view Signs(is_turned: Bool, has_large_names: Bool) {
   }
   for street, post in @posts key street {
     name_pose = right_side_up(post.name, is_turned)
-    is_closed = game.coned_off.has(Size(street))
+    is_closed = play.coned_off.has(Size(street))
     <g class="signpost" class.closed={is_closed}>
       <text class="name" font-size={name_size} transform={name_pose.transform()}>
         {venue.plan.roads[street].name}
@@ -55,13 +55,13 @@ pub view Signs(is_turned: Bool, has_large_names: Bool) {
       <Upright at={post.sign}>
         <rect x="-26" y="-17" width="52" height="34" rx="8"/>
         <text class="minutes" y="-6">
-          if is_closed { "Shut" } else { "{game.shown.street_minutes(street)} min" }
+          if is_closed { "Shut" } else { "{play.shown.street_minutes(street)} min" }
         </text>
         <text class="cars" y="8">
           if venue.is_unfinished {
             "if empty"
           } else {
-            {game.shown.counts[street].with_noun("car", "cars")}
+            {play.shown.counts[street].with_noun("car", "cars")}
           }
         </text>
       </Upright>

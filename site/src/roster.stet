@@ -1,6 +1,6 @@
 // A tile for each driver. It shows their trip, or what the line did to it once the score is in.
 import ./following
-import ./game
+import ./play
 import ./pose
 import ./roads { TradeIcon }
 import ./score { Outcome }
@@ -10,7 +10,7 @@ import ./wording
 pub view Roster() {
   <section class="panel" aria-label="Drivers">
     <h2>
-      if game.final_score is none {
+      if play.final_score is none {
         "Each driver's minutes"
       } else {
         "Change in each driver's minutes"
@@ -31,7 +31,7 @@ pub view Roster() {
 }
 
 view Tile(driver: Size) {
-  live change = game.final_score.map(final => final.trips[driver].change())
+  live change = play.final_score.map(final => final.trips[driver].change())
 
   <button
     class="plain tile {Outcome.of(@change else 0).name}"
@@ -44,7 +44,7 @@ view Tile(driver: Size) {
   >
     if @change is some(minutes) {
       {wording.signed(minutes)}
-    } else if not is_stuck(driver) and game.shown.trip(driver) is some(minutes) {
+    } else if not is_stuck(driver) and play.shown.trip(driver) is some(minutes) {
       "{minutes}"
     } else {
       "!"
@@ -52,22 +52,22 @@ view Tile(driver: Size) {
   </button>
 }
 
-fn is_stuck(driver: Size) -> Bool { game.stranded.has(driver) or game.shown.is_blocked(driver) }
+fn is_stuck(driver: Size) -> Bool { play.stranded.has(driver) or play.shown.is_blocked(driver) }
 
 fn describe(driver: Size) -> Text {
   name = venue.drivers[driver].name
-  if game.final_score is some(final) {
+  if play.final_score is some(final) {
     return "{name}: {final.trips[driver].before} → {final.trips[driver].after} min"
   }
 
-  if game.stranded.has(driver) { return "{name}: no way home" }
-  minutes = game.shown.trip(driver) else return "{name}: held up by the cones"
+  if play.stranded.has(driver) { return "{name}: no way home" }
+  minutes = play.shown.trip(driver) else return "{name}: held up by the cones"
   "{name}: {minutes} min"
 }
 
 fn caption() -> Text {
   driver = following.driver else return "Pick a driver to see their route."
-  route = game.shown.routes[driver]
+  route = play.shown.routes[driver]
   key = if route == venue.usual.routes[driver] { "" } else { " The old route is dotted." }
   "{describe(driver)}, by {venue.plan.street_names(route).join(", ")}.{key}"
 }
@@ -78,8 +78,8 @@ pub view FollowedRoute() {
 
   <g class="trace">
     <path class="old" d={outline(venue.usual.routes[driver])}/>
-    <path class="edge" d={outline(game.shown.routes[driver])}/>
-    <path class="current" d={outline(game.shown.routes[driver])}/>
+    <path class="edge" d={outline(play.shown.routes[driver])}/>
+    <path class="current" d={outline(play.shown.routes[driver])}/>
   </g>
 }
 

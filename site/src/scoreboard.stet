@@ -1,25 +1,25 @@
 // The town's figures before and after, and the medals that they earn.
 import icons { Icon }
-import ./game
+import ./play
 import ./score { Medal, Outcome }
 import ./venue
 import ./wording
 import ./workshop
 
 pub view Scoreboard() {
-  live outcome = game.final_score.map(final => Outcome.of(-final.minutes_saved()))
+  live outcome = play.final_score.map(final => Outcome.of(-final.minutes_saved()))
 
   <section class="panel" aria-label="Scoreboard">
     <h2>"Average trip home"</h2>
     <div class="sides">
       <div class="side before"><Figures title="Before" total={venue.usual.total_minutes()}/></div>
       <div class="side after {(@outcome else :same).name}">
-        <Figures title="After" total={game.final_score?.total_after()}/>
+        <Figures title="After" total={play.final_score?.total_after()}/>
       </div>
     </div>
     <Tally/>
     if venue.gold is some(gold) { <Medals gold_minutes={gold.minutes}/> } else { <MyBest/> }
-    if game.is_medal_withheld {
+    if play.is_medal_withheld {
       <p class="withheld" role="status">
         "This medal isn't kept, because the line came from a link. Drawing it yourself would count."
       </p>
@@ -33,9 +33,9 @@ view Figures(title: Str, total: Int?) {
     <p class="average">{wording.average(minutes, venue.drivers.size)}<small>" min"</small></p>
     <p class="total">"{minutes.with_commas()} min in all"</p>
   } else {
-    <p class="average" class.pending={game.is_switching}>"?"</p>
+    <p class="average" class.pending={play.is_switching}>"?"</p>
     <p class="total">
-      if game.is_switching { "Still switching…" } else { "Draw a line" }
+      if play.is_switching { "Still switching…" } else { "Draw a line" }
     </p>
   }
 }
@@ -49,7 +49,7 @@ table label(outcome: Outcome) -> Str {
 view Tally() {
   <ul class="tally">
     for outcome in Outcome.all {
-      count = if game.final_score is some(final) { "{final.count(outcome)}" } else { "–" }
+      count = if play.final_score is some(final) { "{final.count(outcome)}" } else { "–" }
       <li class={outcome.name}><strong>{count}</strong>" {label(outcome)}"</li>
     }
   </ul>
@@ -68,11 +68,11 @@ pub view MyBest() {
 view Medals(gold_minutes: Int) {
   <ul class="medals">
     for medal in Medal.all {
-      <li class={medal.name} class.earned={game.medal == medal}>
+      <li class={medal.name} class.earned={play.medal == medal}>
         <Icon name={icons.trophy}/>
         <div>
           <strong>
-            if game.medal == medal { "{medal.title}!" } else { {medal.title} }
+            if play.medal == medal { "{medal.title}!" } else { {medal.title} }
           </strong>
           <small>"Save {medal.minutes_needed(gold_minutes)} min"</small>
         </div>

@@ -2,9 +2,11 @@
 import browser
 import router
 import widgets/toasts
+import ./address
 import ./challenge { Challenge }
 import ./cone_line { ConeLine }
 import ./game
+import ./play
 import ./towns { Fixture }
 
 task follow_link {
@@ -20,39 +22,25 @@ fn open_challenge(code: Str) {
     game.visit(:challenge(dare))
   } else {
     toasts.show("That link's town couldn't be read.", kind: :warning)
-    forget_challenge()
-    forget_link()
+    address.forget_challenge()
+    address.forget_line()
   }
 }
 
 fn replay_linked_line(code: Str) {
   if Fixture.from_name(router.query("town") else "") is some(fixture)
       and ConeLine.from_code(code) is some(line) {
-    game.replay_shared(fixture, line)
-    dare = if game.play is :playing(_) { " Can you match it, or beat it?" } else { "" }
+    game.replay_link(fixture, line)
+    dare = if play.stage is :playing(_, _) { " Can you match it, or beat it?" } else { "" }
     toasts.show("This line came with your link.{dare}")
   } else {
     toasts.show("That link's line couldn't be read.", kind: :warning)
-    forget_link()
+    address.forget_line()
   }
 }
 
-pub fn forget_link() { take_from_address(["town", "line"]) }
-
-pub fn forget_challenge() { take_from_address(["challenge"]) }
-
-// Leaves whatever else is in the address.
-fn take_from_address(names: [Str]) {
-  address = URL(window.location.href) catch _ { panic("the page's own address is a URL") }
-  query = address.search_params
-  if not names.any(name => query.has(name)) { return }
-
-  for name in names { query.delete(name) }
-  window.history.replace_state(window.history.state, "", address)
-}
-
 pub fn share_line(fixture: Fixture) {
-  line = game.line else return
+  line = play.line else return
   copy_link("town={fixture.name}&line={line.code()}", "Copied a link that replays this line.")
 }
 
