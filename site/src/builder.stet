@@ -5,13 +5,12 @@ import widgets/menus
 import ./blueprint { Blueprint }
 import ./forms
 import ./limits { max_crews, max_streets }
+import ./open_form
 import ./roads { TradeIcon }
 import ./scoreboard
 import ./streets { max_junctions }
 import ./towns { Fixture }
 import ./workshop
-
-live sketch = workshop.town.sketch
 
 pub view Builder() {
   <section class="panel" aria-label="Town">
@@ -19,7 +18,7 @@ pub view Builder() {
       <label>
         "Town's name"
         <input
-          value={@sketch.name}
+          value={workshop.sketch.name}
           on.change={workshop.make_or_warn(:rename(unicode.trim(value)))}
         />
       </label>
@@ -37,13 +36,13 @@ view Crews() {
   <Parts
     title="Crews"
     noun="crew"
-    count={@sketch.crews.size}
+    count={workshop.sketch.crews.size}
     most={max_crews}
     junctions_needed={2}
-    on.add={forms.add_crew()}
+    on.add={open_form.add_crew()}
   >
-    for index, crew in @sketch.crews key index {
-      <button class="plain chip crew crew-{index}" on.click={forms.edit_crew(index)}>
+    for index, crew in workshop.sketch.crews key index {
+      <button class="plain chip crew crew-{index}" on.click={open_form.edit_crew(index)}>
         <TradeIcon trade={crew.trade}/>
         <span class="title">{crew.trade.crew}</span>
         <small>
@@ -58,16 +57,16 @@ view Streets() {
   <Parts
     title="Streets"
     noun="street"
-    count={@sketch.streets.size}
+    count={workshop.sketch.streets.size}
     most={max_streets}
     junctions_needed={2}
-    on.add={forms.add_street(0, 1)}
+    on.add={open_form.add_street(0, 1)}
   >
-    for index, street in @sketch.streets key index {
+    for index, street in workshop.sketch.streets key index {
       <button
         class="plain chip street {street.kind.name}"
         aria-label="{street.name}, {street.kind.name}, {street.minutes} min"
-        on.click={forms.edit_street(index)}
+        on.click={open_form.edit_street(index)}
       >
         <span class="title">{street.name}</span>
         <small>" {street.minutes} min"</small>
@@ -80,15 +79,15 @@ view Junctions() {
   <Parts
     title="Junctions"
     noun="junction"
-    count={@sketch.junctions.size}
+    count={workshop.sketch.junctions.size}
     most={max_junctions}
-    on.add={forms.add_junction()}
+    on.add={open_form.add_junction()}
   >
-    for index in 0..@sketch.junctions.size {
+    for index in 0..workshop.sketch.junctions.size {
       <button
         class="plain chip spot"
         aria-label="Junction {index + 1}"
-        on.click={forms.edit_junction(index)}
+        on.click={open_form.edit_junction(index)}
       >
         "{index + 1}"
       </button>
@@ -105,7 +104,7 @@ view Parts(
   children: view(),
   on.add,
 ) {
-  can_add = @sketch.junctions.size >= junctions_needed
+  can_add = workshop.sketch.junctions.size >= junctions_needed
 
   <section class="panel" aria-label={title} tabindex="-1">
     <div class="heading">

@@ -5,43 +5,21 @@ import ./edits { Edit }
 import ./geometry { Across, Down, Point }
 import ./inset { Inset }
 import ./limits { Breach, SketchedCrew, SketchedStreet, max_minutes }
+import ./open_form
 import ./streets { Kind }
-import ./suggestions
 import ./town { Trade }
 import ./wording
 import ./workshop
 
-// Each has the part's place in the town, which is none for a new one, and its fields' first values.
-type Form = junction(Size?, Point) | street(Size?, SketchedStreet) | crew(Size?, SketchedCrew)
-
-var form: Form? = none
-var refusal = ""
-
-live sketch = workshop.town.sketch
-
-pub fn edit_junction(junction: Size) { @form = :junction(junction, @sketch.junctions[junction]) }
-pub fn edit_street(street: Size) { @form = :street(street, @sketch.streets[street]) }
-pub fn edit_crew(crew: Size) { @form = :crew(crew, @sketch.crews[crew]) }
-
-pub fn add_junction() { @form = :junction(none, suggestions.junction(workshop.town)) }
-
-pub fn add_street(from: Size, to: Size) {
-  @form = :street(none, suggestions.street(@sketch, from, to))
-}
-
-pub fn add_crew() { @form = :crew(none, suggestions.crew(@sketch)) }
-
-pub fn close() { (@form, @refusal) = (none, "") }
-
-fn refuse(breach: Breach) { @refusal = wording.refusal(breach) }
+fn refuse(breach: Breach) { open_form.refuse(wording.refusal(breach)) }
 
 fn submit(change: Edit) {
   workshop.make(change) catch breach { return refuse(breach) }
-  close()
+  open_form.close()
 }
 
 pub view OpenForm() {
-  match @form {
+  match open_form.current {
     some(:junction(place, at)) => <JunctionForm place={place} first={at}/>
     some(:street(place, street)) => <StreetForm place={place} first={street}/>
     some(:crew(place, crew)) => <CrewForm place={place} first={crew}/>
@@ -57,7 +35,7 @@ view JunctionForm(place: Size?, first: Point) {
 
   fn save() {
     (some(x), some(y)) = (@across.trim().to_int(), @down.trim().to_int()) else {
-      @refusal = "A junction's place is two whole numbers."
+      open_form.refuse("A junction's place is two whole numbers.")
       return
     }
 
@@ -150,23 +128,25 @@ view JunctionPicker(label: Str, edit junction: Size) {
   <label>
     {label}
     <select value={edit @junction}>
-      for i in 0..@sketch.junctions.size { <option value="{i}">"Junction {i + 1}"</option> }
+      for i in 0..workshop.sketch.junctions.size { <option value="{i}">"Junction {i + 1}"</option> }
     </select>
   </label>
 }
 
 // A part that's still to be added has no `removal`.
 view Frame(title: Str, removal: Edit?, children: view(), on.save) {
-  <dialog.Dialog class="part" aria-label={title} on.close={close()}>
+  <dialog.Dialog class="part" aria-label={title} on.close={open_form.close()}>
     <form on.submit={on.save()}>
       <h2>{title}</h2>
       children()
-      if not @refusal.is_empty() { <p class="alert danger" role="alert">{@refusal}</p> }
+      if not open_form.refusal.is_empty() {
+        <p class="alert danger" role="alert">{open_form.refusal}</p>
+      }
       <footer>
         if removal is some(change) {
           <button type="button" class="remove" on.click={submit(change)}>"Remove"</button>
         }
-        <button type="button" on.click={close()}>"Cancel"</button>
+        <button type="button" on.click={open_form.close()}>"Cancel"</button>
         <button class="primary">
           if removal is none { "Add" } else { "Save" }
         </button>

@@ -5,16 +5,18 @@ import ./roads { Upright }
 import ./tools
 import ./workshop
 
-live sketch = workshop.town.sketch
-
 pub view Survey() {
   <g class="survey" class.refused={tools.objection is not none}>
     match tools.intent {
       some(:add_junction(at)) => <Peg at={at}/>
       some(:move_junction(junction, at)) => {
-        for street in @sketch.streets if street.ends_at(junction) key street.name {
+        for street in workshop.sketch.streets if street.ends_at(junction) key street.name {
           <Tape
-            from={@sketch.junctions[if street.from == junction { street.to } else { street.from }]}
+            from={
+              workshop.sketch.junctions[
+                if street.from == junction { street.to } else { street.from }
+              ]
+            }
             to={at}
           />
         }
@@ -22,7 +24,7 @@ pub view Survey() {
       }
       else => {}
     }
-    if tools.anchor is some(junction) and @sketch.junctions.get(junction) is some(start) {
+    if tools.anchor is some(junction) and workshop.sketch.junctions.get(junction) is some(start) {
       <Tape from={start} to={tools.aim else start}/>
       <circle class="ring" cx={start.x} cy={start.y} r="40"/>
     }

@@ -1,8 +1,8 @@
 // Turns taps, drags and keys on the map into edits, while My town is being built.
 import widgets/toasts
 import ./edits { Edit }
-import ./forms
 import ./geometry { Point }
+import ./open_form
 import ./suggestions
 import ./venue
 import ./wording
@@ -31,8 +31,6 @@ pub var aim: Point? = none
 const junction_reach = 42
 const street_reach = 60
 
-live sketch = workshop.town.sketch
-
 // The edit that letting go here would make, or else a tap, if that's to add a junction.
 pub live intent: Edit? = match (@aim, @grip) {
   (some(at), some(:moving(junction, (across, down)))) =>
@@ -55,13 +53,13 @@ task start_afresh {
 pub fn choose(next: Tool) { @tool = next }
 
 fn junction_at(spot: Point) -> Size? {
-  @sketch.junctions.find_where(junction => junction.is_within(junction_reach, spot))
+  workshop.sketch.junctions.find_where(junction => junction.is_within(junction_reach, spot))
 }
 
 fn nearest_street(spot: Point) -> Size? {
   for reach in 1..=street_reach {
-    found = @sketch.streets.find_where(
-      street => @sketch.center_line(street).passes_within(u8(reach), spot)
+    found = workshop.sketch.streets.find_where(
+      street => workshop.sketch.center_line(street).passes_within(u8(reach), spot)
     )
     if found is not none { return found }
   }
@@ -69,12 +67,12 @@ fn nearest_street(spot: Point) -> Size? {
   none
 }
 
-fn join(from: Size, to: Size) -> Edit { :add_street(suggestions.street(@sketch, from, to)) }
+fn join(from: Size, to: Size) -> Edit { :add_street(suggestions.street(workshop.sketch, from, to)) }
 
 pub fn tap(at: Point) {
   match (@tool, junction_at(at)) {
-    (:select, some(junction)) => forms.edit_junction(junction)
-    (:select, none) => if nearest_street(at) is some(street) { forms.edit_street(street) }
+    (:select, some(junction)) => open_form.edit_junction(junction)
+    (:select, none) => if nearest_street(at) is some(street) { open_form.edit_street(street) }
     (:junction, _) => workshop.make_or_warn(:add_junction(at))
     (:street, end) => if @anchor is none { @anchor = end } else { end_street(end) }
   }
@@ -86,7 +84,7 @@ fn end_street(end: Size?) {
   if from == to { return }
   match join(from, to).breach_in(workshop.town) {
     some(breach) => toasts.show(wording.refusal(breach), kind: :warning)
-    none => forms.add_street(from, to)
+    none => open_form.add_street(from, to)
   }
 }
 
@@ -94,7 +92,7 @@ pub fn grab(at: Point) {
   match (@tool, junction_at(at)) {
     (:street, some(junction)) => (@grip, @anchor) = (:joining, junction)
     (_, some(junction)) => {
-      center = @sketch.junctions[junction]
+      center = workshop.sketch.junctions[junction]
       @grip = :moving(junction, (center.x - at.x, center.y - at.y))
     }
     (:junction, none) => @grip = :placing

@@ -6,9 +6,9 @@ import widgets/toasts
 import ./blueprint { Blueprint }
 import ./cone_line { ConeLine }
 import ./edits { Edit }
-import ./forms
 import ./game
 import ./my_town { MyTown, play_alike }
+import ./open_form
 import ./town_file { TownFile }
 import ./towns { Fixture }
 import ./venue
@@ -29,6 +29,7 @@ var history = undo.History<MyTown>.new(max_steps: Size.largest())
 
 pub live can_undo = @history.can_undo()
 pub live town = @mine.town
+pub live sketch = @town.sketch
 pub live best_saving = @mine.best_saving()
 pub live best_line: ConeLine? = if @best_saving is none { none } else { @mine.best_line }
 
@@ -44,7 +45,7 @@ fn catch_up() {
   if newest.town != @town {
     // Undo, or a form that's open, would erase the other tab's work.
     @history.clear()
-    forms.close()
+    open_form.close()
     if venue.is_building { toasts.show("My town was changed in another tab.") }
   }
 
@@ -98,7 +99,7 @@ pub action copy_in(newcomer: Blueprint) {
     given_up = @mine
     has_agreed = await dialog.confirm(
       "Replace My town?",
-      detail: wording.loss(@town.sketch.name, @best_saving),
+      detail: wording.loss(@sketch.name, @best_saving),
       accept: "Replace it",
       decline: "Keep my town",
       is_destructive: true,
