@@ -19,7 +19,14 @@ import ./scoreboard
 import ./season
 import ./town_bar
 import ./towns { Fixture }
+import ./two_tabs
 import ./venue { Venue }
+import ./workshop
+
+// No tab saves My town without catching up with the others first.
+claim before workshop.enter(_) { two_tabs.catch_up called }
+claim before workshop.make(_) { two_tabs.catch_up called }
+claim before workshop.undo_edit() { two_tabs.catch_up called }
 
 view Page() {
   <frame.Frame held={pointer.held_page} on.keydown.escape={controls.escape()}>

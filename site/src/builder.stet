@@ -3,6 +3,7 @@ import icons { Icon }
 import unicode
 import widgets/menus
 import ./blueprint { Blueprint }
+import ./editing
 import ./forms
 import ./limits { max_crews, max_streets }
 import ./open_form
@@ -19,7 +20,7 @@ pub view Builder() {
         "Town's name"
         <input
           value={workshop.sketch.name}
-          on.change={workshop.make_or_warn(:rename(unicode.trim(value)))}
+          on.change={editing.make_or_warn(:rename(unicode.trim(value)))}
         />
       </label>
       <StartAgain/>
@@ -127,12 +128,12 @@ view Parts(
 view StartAgain() {
   <menus.Menu popup_label="Start again from">
     view label() { "Start again" <Icon name={icons.chevron_down}/> }
-    <menus.MenuItem on.click={workshop.make_or_warn(:start_again(Blueprint.empty()))}>
+    <menus.MenuItem on.click={editing.make_or_warn(:start_again(Blueprint.empty()))}>
       "Empty map"
     </menus.MenuItem>
     for fixture in Fixture.all {
       <menus.MenuItem
-        on.click={workshop.make_or_warn(:start_again(Blueprint.copy_of(fixture.town())))}
+        on.click={editing.make_or_warn(:start_again(Blueprint.copy_of(fixture.town())))}
       >
         "Copy of {fixture.town().name}"
       </menus.MenuItem>

@@ -1,6 +1,7 @@
 // The dialogs in which a junction, a street or a crew is added, changed or removed.
 import unicode
 import widgets/dialog
+import ./editing
 import ./edits { Edit }
 import ./geometry { Across, Down, Point }
 import ./inset { Inset }
@@ -14,7 +15,7 @@ import ./workshop
 fn refuse(breach: Breach) { open_form.refuse(wording.refusal(breach)) }
 
 fn submit(change: Edit) {
-  workshop.make(change) catch breach { return refuse(breach) }
+  editing.make(change) catch breach { return refuse(breach) }
   open_form.close()
 }
 

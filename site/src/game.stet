@@ -5,7 +5,7 @@
 // - Moving on, by `clear`, gives the line its score, and takes any link out of the address.
 // - Carrying it on, by `start_line`, gives it its score too. Escape could still bring it back, so a
 //   link stays until the new cones are finished.
-// - If another tab changes its town, `drop_line` drops it, since there's nowhere to enter it.
+// - If another tab changes its town, two_tabs.stet drops it with no score.
 import widgets/toasts
 import ./address
 import ./cone_line { ConeLine }
@@ -16,6 +16,7 @@ import ./play
 import ./season
 import ./stroke { can_carry_on }
 import ./towns { Fixture }
+import ./two_tabs
 import ./venue { Venue }
 import ./wording
 import ./workshop
@@ -47,11 +48,6 @@ pub fn clear() {
   score_unseen()
   address.forget_line()
   play.remove_line()
-}
-
-pub fn drop_line() {
-  play.remove_line()
-  following.stop()
 }
 
 // Carries on the finished line if its last cone is within reach, and otherwise starts a new one.
@@ -97,12 +93,17 @@ fn enter_any_score() -> ignorable Bool {
   if play.stage is :playing(go, :player) and go.score is some(final) {
     return match venue.current {
       :league(place) => season.enter(place, go.line, final.minutes_saved())
-      :my_town => workshop.enter(go.line)
+      :my_town => enter_in_my_town(go.line)
       :challenge(_) => false
     }
   }
 
   false
+}
+
+fn enter_in_my_town(take line: ConeLine) -> Bool {
+  news = two_tabs.catch_up()
+  not two_tabs.drops_line(news) and workshop.enter(line)
 }
 
 // The first few switches are slow enough to read about, and then the pace picks up.

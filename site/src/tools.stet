@@ -1,5 +1,6 @@
 // Turns taps, drags and keys on the map into edits, while My town is being built.
 import widgets/toasts
+import ./editing
 import ./edits { Edit }
 import ./geometry { Point }
 import ./open_form
@@ -73,7 +74,7 @@ pub fn tap(at: Point) {
   match (@tool, junction_at(at)) {
     (:select, some(junction)) => open_form.edit_junction(junction)
     (:select, none) => if nearest_street(at) is some(street) { open_form.edit_street(street) }
-    (:junction, _) => workshop.make_or_warn(:add_junction(at))
+    (:junction, _) => editing.make_or_warn(:add_junction(at))
     (:street, end) => if @anchor is none { @anchor = end } else { end_street(end) }
   }
 }
@@ -106,7 +107,7 @@ pub fn let_go() {
   change = copy @intent
   match @grip.take() {
     some(:joining) => end_street(if @aim is some(at) { junction_at(at) } else { none })
-    some(_) => if change is some(made) { workshop.make_or_warn(made) }
+    some(_) => if change is some(made) { editing.make_or_warn(made) }
     none => {}
   }
 }

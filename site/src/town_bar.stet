@@ -1,5 +1,6 @@
 // Goes above the map outside the league, where a tab doesn't give the town's name.
 import icons { Icon }
+import ./editing
 import ./game
 import ./tools { Tool }
 import ./venue
@@ -11,7 +12,7 @@ pub view TownBar() {
     <h2 class="town-name">{venue.plan.name}</h2>
     if venue.is_building { <Tools/> }
     if venue.current is :challenge(dare) {
-      <button on.click={workshop.copy_in(dare.town)}>"Copy to My town"</button>
+      <button on.click={editing.copy_in(dare.town)}>"Copy to My town"</button>
     }
   </div>
 }
@@ -41,7 +42,7 @@ view Tools() {
         </button>
       }
     </div>
-    <button disabled={not workshop.can_undo} on.click={workshop.undo_edit()}>
+    <button disabled={not workshop.can_undo} on.click={editing.undo_edit()}>
       <Icon name={icons.undo_2}/>"Undo"
     </button>
   </div>
