@@ -63,6 +63,6 @@ test "the largest town can be sent in a link, played, copied, edited and saved" 
 
   tab.reload()
   player.go_to(tab, "My town")
-  player.play_out(tab, largest_challenge().line.cones.map(cone => (F64(cone.x), F64(cone.y))))
+  player.play_out(tab, largest_challenge().gold.line.cones.map(cone => (F64(cone.x), F64(cone.y))))
   expect player.my_best(tab) == player.best_of_112
 }

@@ -3,8 +3,7 @@ import ./score { Medal }
 import ./towns { Fixture }
 
 test "there's no score until the last driver has switched" {
-  plan = Fixture.little_braess.town()
-  var go = Attempt(plan, ConeLine.through(plan.gold_line))
+  var go = Attempt(Fixture.little_braess.town(), Fixture.little_braess.gold().line)
   for switched in 1..=16 {
     go.advance()
     expect go.score is none and go.switches.size == switched
@@ -16,8 +15,7 @@ test "there's no score until the last driver has switched" {
 }
 
 test "a line can help the town at a few drivers' cost" {
-  plan = Fixture.twin_bridges.town()
-  var go = Attempt(plan, ConeLine.through(plan.gold_line))
+  var go = Attempt(Fixture.twin_bridges.town(), Fixture.twin_bridges.gold().line)
   go.finish()
   final = go.score else panic("it's finished")
   expect (final.total_before(), final.total_after(), final.minutes_saved()) == (853, 715, 138)

@@ -36,26 +36,26 @@ pub fn largest_challenge() -> Challenge {
 // The code of Old Bridge's challenge, after someone has tampered with it.
 pub fn altered(change: fn(edit TownFile)) -> Text {
   dare = old_bridge_challenge()
-  var file = TownFile { town: dare.town.sketch, line: dare.line.code() }
+  var file = TownFile { town: dare.town.sketch, line: dare.gold.line.code() }
   change(edit file)
   codec.base64_url(json.encode(file))
 }
 
 test "a challenge reads back from its code, whatever its town is called" (name: Text) {
   dare = old_bridge_challenge()
-  expect dare.gold_minutes == 80 and altered(_ => {}) == dare.code()
+  expect dare.gold.minutes == 80 and altered(_ => {}) == dare.code()
 
   town = Edit.rename(name).applied_to(dare.town) catch _ { return }
-  renamed = Challenge.of(town, dare.line) else panic("a name changes nothing")
+  renamed = Challenge.of(town, dare.gold.line) else panic("a name changes nothing")
   expect Challenge.from_code(renamed.code()) == renamed
 }
 
 test "gold is what the line saves in the town that came with it" {
   // Closing New Bridge, and not Old Bridge, saves 138.
   other_line = altered(it => it.line = line(Point(540, 215), Point(660, 215)).code())
-  expect Challenge.from_code(other_line)?.gold_minutes == 138
+  expect Challenge.from_code(other_line)?.gold.minutes == 138
 
-  slower = Challenge.from_code(altered(it => it.town.streets[0].minutes = 12))?.gold_minutes
+  slower = Challenge.from_code(altered(it => it.town.streets[0].minutes = 12))?.gold.minutes
   expect slower == 94
 }
 

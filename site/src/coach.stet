@@ -18,7 +18,8 @@ pub view Demonstration(has_large_names: Bool) {
   if venue.fixture != :little_braess or season.medal(:little_braess) is not none { return }
   if play.stage is not :waiting { return }
 
-  [start, end] = venue.plan.gold_line else return
+  gold = venue.gold else return
+  (start, end) = (gold.line.cones[0], gold.line.tip())
 
   // The label would cover the start of The Zip's name, if that's large.
   label_x = if has_large_names { 22 } else { 0 }

@@ -17,7 +17,7 @@ test "hints give away the gold line a street at a time, and start over in anothe
 
 test "the first town shows the gesture until it's been won" {
   tab = open_town("Little Braess")
-  expect tab.count(css(".demonstration")) == 1
+  expect tab.attribute(css(".demonstration path"), "d") == "M 370 235 L 530 235"
   player.play_out(tab, across_the_zip)
   tab.click("Clear")
   expect tab.count(css(".demonstration")) == 0

@@ -36,9 +36,9 @@ live stranding = "{wording.people(venue.drivers, play.stranded)} would have no w
 
 fn story() -> Text {
   match venue.current {
-    :league(_) => venue.plan.story
+    :league(place) => place.story()
     :my_town => "There are no medals here, and only your own best to beat."
-    :challenge(dare) => "A friend's line saves {dare.gold_minutes.with_noun("minute", "minutes")} here. Can you beat it?"
+    :challenge(dare) => "A friend's line saves {dare.gold.minutes.with_noun("minute", "minutes")} here. Can you beat it?"
   }
 }
 
@@ -71,9 +71,10 @@ fn while_drawing(line: ConeLine) -> Remark {
   Remark { headline: "Closing {wording.short_list(@crossed_names)}…", detail }
 }
 
+// No line beats a league town's gold, so only a challenge ever gets these words.
 fn triumph(minutes_saved: Int) -> Text {
-  :challenge(dare) = venue.current else return ""
-  lead = minutes_saved - dare.gold_minutes
+  gold = venue.gold else return ""
+  lead = minutes_saved - gold.minutes
   if lead > 0 {
     " You beat the challenge by {lead.with_noun("minute", "minutes")}."
   } else {

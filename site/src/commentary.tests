@@ -24,3 +24,11 @@ test "the closed streets are all named, before the score and after it, however m
   tab.click("Skip to the score")
   expect detail(tab).starts_with("{sentence} After")
 }
+
+test "each of the league's towns opens with its own story" {
+  tab = player.open_town("Little Braess")
+  expect detail(tab) == "Every baker takes the shortcut, so every baker sits in both jams."
+  player.go_to(tab, "Frostwick")
+  expect detail(tab)
+    == "The welders cut through everyone's evening. Someone has to go the long way."
+}

@@ -5,15 +5,16 @@ import ./towns { Fixture }
 import ./traffic { Stranded, Traffic }
 
 test "in each town, the best set of closures saves just what gold asks" {
-  plan = Fixture.all[each(0..Fixture.all.size)].town()
-  usual = plan.usual_traffic()
+  fixture = Fixture.all[each(0..Fixture.all.size)]
+  usual = fixture.town().usual_traffic()
   var best_total = usual.total_minutes()
   search(usual, [], edit best_total)
-  expect usual.total_minutes() - best_total == plan.gold_minutes
+  expect usual.total_minutes() - best_total == fixture.gold().minutes
 }
 
 test "in the three smallest towns, trying every set confirms gold and the search's bound" {
-  plan = each(Fixture.little_braess, Fixture.twin_bridges, Fixture.hubbub).town()
+  fixture = each(Fixture.little_braess, Fixture.twin_bridges, Fixture.hubbub)
+  plan = fixture.town()
   usual = plan.usual_traffic()
   var savings = List<Int>()
   for closed in subsets(plan.roads.size) {
@@ -22,7 +23,7 @@ test "in the three smallest towns, trying every set confirms gold and the search
     savings.push(usual.total_minutes() - total)
   }
 
-  expect savings.max() == plan.gold_minutes
+  expect savings.max() == fixture.gold().minutes
 }
 
 fn subsets(streets: Size) -> List<List<Size>> {

@@ -3,7 +3,12 @@ import ./venue
 
 var given: Size = 0
 
-pub live gold_streets: List<Size> = venue.gold?.streets else []
+pub live gold_streets: List<Size> = if venue.gold is some(gold) {
+  venue.plan.crossed_by(gold.line)
+} else {
+  []
+}
+
 pub live streets: List<Size> = @gold_streets[..min(@given, @gold_streets.size)]
 pub live have_run_out = @streets == @gold_streets
 

@@ -10,7 +10,7 @@ live cabinet = storage.slot("cabinet", Cabinet {})
 pub live golds = Fixture.all.filter(fixture => medal(fixture) is some(:gold))
 
 pub fn medal(fixture: Fixture) -> Medal? {
-  Medal.earned(@cabinet.value.minutes_saved(fixture.name), fixture.town().gold_minutes)
+  Medal.earned(@cabinet.value.minutes_saved(fixture.name), fixture.gold().minutes)
 }
 
 pub fn best_line(fixture: Fixture) -> ConeLine? {

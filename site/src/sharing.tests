@@ -127,13 +127,13 @@ test "a link asks to be matched just when its line gets a score" {
 
   // In each town, these are a line on the grass, one that cuts it in two, and its gold.
   fixture = each(Fixture.all)
-  corners = [
-    [Point(5, 5), Point(30, 5)],
-    [Point(380, 0), Point(380, 600)],
-    fixture.town().gold_line,
+  lines = [
+    ConeLine.through([Point(5, 5), Point(30, 5)]),
+    ConeLine.through([Point(380, 0), Point(380, 600)]),
+    fixture.gold().line,
   ]
 
-  link = line_link(fixture, corners[each(0..3)])
+  link = "/?town={fixture.name}&line={lines[each(0..3)].code()}"
   tab = open_tab(link)
   dare = if tab.is_visible("Skip to the score") { " Can you match it, or beat it?" } else { "" }
   expect player.notices(tab) == ["This line came with your link.{dare}"] and tab.address() == link

@@ -22,17 +22,7 @@ pub data Crew { trade: Trade, size: Size, work: Junction, home: Junction }
 // `crew` is a place in the town's list of crews.
 pub data Driver { name: Text, crew: Size }
 
-// Dragging through the points of `gold_line` saves `gold_minutes`, and no line saves more. Only the
-// league's towns have those, or a story.
-pub data Town {
-  name: Text,
-  story: Text = "",
-  junctions: List<Point>,
-  roads: List<Road> = [],
-  crews: List<Crew>,
-  gold_line: List<Point> = [],
-  gold_minutes: Int = 0,
-}
+pub data Town { name: Text, junctions: List<Point>, roads: List<Road> = [], crews: List<Crew> }
 
 pub fn Town.add_road(
   edit self,

@@ -1,12 +1,5 @@
 fn hamlet(crews: [Crew]) -> Town {
-  var plan = Town {
-    name: "Hamlet",
-    story: "",
-    junctions: [Point(100, 100), Point(300, 100)],
-    crews,
-    gold_line: [],
-    gold_minutes: 1,
-  }
+  var plan = Town { name: "Hamlet", junctions: [Point(100, 100), Point(300, 100)], crews }
 
   plan.add_road("Only Lane", 0, 1, :lane, 5)
   plan

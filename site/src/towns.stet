@@ -1,5 +1,7 @@
 // The league's towns, from the easiest to the hardest.
+import ./cone_line { ConeLine }
 import ./geometry { Point }
+import ./gold { Gold, Saving }
 import ./town { Crew, Town }
 
 pub type Fixture = little_braess | twin_bridges | hubbub | gridlock_sands | frostwick | great_snarl
@@ -15,6 +17,36 @@ pub fn Fixture.town(self) -> Town {
   }
 }
 
+pub fn Fixture.story(self) -> Text {
+  match self {
+    :little_braess => "Every baker takes the shortcut, so every baker sits in both jams."
+    :twin_bridges => "Two shortcuts cross the river. Closing either helps, but only one wins gold."
+    :hubbub => "One closure helps here. The right two, on one line, help twice as much."
+    :gridlock_sands =>
+      "Everyone blames the shortcuts, but you can win gold and leave them all open."
+    :frostwick => "The welders cut through everyone's evening. Someone has to go the long way."
+    :great_snarl =>
+      "The cup final. There's a good cut at one end of town, and a great one elsewhere."
+  }
+}
+
+// No line saves more than gold does.
+pub fn Fixture.gold(self) -> Gold {
+  match self {
+    :little_braess => gold_through([Point(370, 235), Point(530, 235)], 112)
+    :twin_bridges => gold_through([Point(540, 215), Point(660, 215)], 138)
+    :hubbub => gold_through([Point(90, 365), Point(440, 365)], 81)
+    :gridlock_sands => gold_through([Point(410, 450), Point(850, 450)], 135)
+    :frostwick => gold_through([Point(540, 130), Point(700, 200), Point(760, 540)], 136)
+    :great_snarl =>
+      gold_through([Point(70, 215), Point(140, 300), Point(260, 440), Point(510, 500)], 182)
+  }
+}
+
+fn gold_through(corners: [Point], minutes: Saving) -> Gold {
+  Gold { line: ConeLine.through(corners), minutes }
+}
+
 // The next town whose gold is still to be won, going round to the first after the last.
 pub fn Fixture.next_to_win(self, golds: [Fixture]) -> Fixture? {
   // The player is sent on just when there's another town to win, and always to one of those.
@@ -28,11 +60,8 @@ pub fn Fixture.next_to_win(self, golds: [Fixture]) -> Fixture? {
 fn little_braess() -> Town {
   var plan = Town {
     name: "Little Braess",
-    story: "Every baker takes the shortcut, so every baker sits in both jams.",
     junctions: [Point(100, 300), Point(450, 110), Point(450, 490), Point(800, 300)],
     crews: [Crew { trade: :baker, size: 16, work: 0, home: 3 }],
-    gold_line: [Point(370, 235), Point(530, 235)],
-    gold_minutes: 112,
   }
 
   plan.add_road("Mill Lane", 0, 1, :lane, 1, bend: -24)
@@ -46,7 +75,6 @@ fn little_braess() -> Town {
 fn twin_bridges() -> Town {
   var plan = Town {
     name: "Twin Bridges",
-    story: "Two shortcuts cross the river. Closing either helps, but only one wins gold.",
     junctions: [
       Point(80, 310), Point(320, 130), Point(300, 480), Point(600, 120), Point(590, 470),
       Point(820, 290),
@@ -55,8 +83,6 @@ fn twin_bridges() -> Town {
       Crew { trade: :welder, size: 16, work: 0, home: 5 },
       Crew { trade: :nurse, size: 4, work: 4, home: 1 },
     ],
-    gold_line: [Point(540, 215), Point(660, 215)],
-    gold_minutes: 138,
   }
 
   plan.add_road("Abbey Road", 0, 1, :avenue, 11, bend: -30)
@@ -73,7 +99,6 @@ fn twin_bridges() -> Town {
 fn hubbub() -> Town {
   var plan = Town {
     name: "Hubbub",
-    story: "One closure helps here. The right two, on one line, help twice as much.",
     junctions: [
       Point(80, 300), Point(280, 100), Point(270, 500), Point(450, 300), Point(630, 100),
       Point(620, 500), Point(820, 300),
@@ -82,8 +107,6 @@ fn hubbub() -> Town {
       Crew { trade: :teacher, size: 12, work: 0, home: 6 },
       Crew { trade: :actor, size: 7, work: 5, home: 2 },
     ],
-    gold_line: [Point(90, 365), Point(440, 365)],
-    gold_minutes: 81,
   }
 
   plan.add_road("Chalk Lane", 0, 1, :lane, 1, bend: -26)
@@ -103,7 +126,6 @@ fn hubbub() -> Town {
 fn gridlock_sands() -> Town {
   var plan = Town {
     name: "Gridlock Sands",
-    story: "Everyone blames the shortcuts, but you can win gold and leave them all open.",
     junctions: [
       Point(100, 100), Point(440, 85), Point(780, 100), Point(110, 310), Point(450, 300),
       Point(790, 300), Point(120, 510), Point(460, 520), Point(800, 500),
@@ -112,8 +134,6 @@ fn gridlock_sands() -> Town {
       Crew { trade: :docker, size: 13, work: 0, home: 8 },
       Crew { trade: :baker, size: 8, work: 5, home: 3 },
     ],
-    gold_line: [Point(410, 450), Point(850, 450)],
-    gold_minutes: 135,
   }
 
   plan.add_road("Dune Drive", 0, 1, :avenue, 27, bend: -22)
@@ -135,7 +155,6 @@ fn gridlock_sands() -> Town {
 fn frostwick() -> Town {
   var plan = Town {
     name: "Frostwick",
-    story: "The welders cut through everyone's evening. Someone has to go the long way.",
     junctions: [
       Point(80, 200), Point(290, 70), Point(330, 260), Point(590, 70), Point(570, 270),
       Point(810, 170), Point(110, 460), Point(350, 510), Point(590, 520), Point(820, 440),
@@ -145,8 +164,6 @@ fn frostwick() -> Town {
       Crew { trade: :nurse, size: 8, work: 6, home: 4 },
       Crew { trade: :teacher, size: 4, work: 8, home: 1 },
     ],
-    gold_line: [Point(540, 130), Point(700, 200), Point(760, 540)],
-    gold_minutes: 136,
   }
 
   plan.add_road("Glacier Way", 0, 1, :avenue, 9, bend: -24)
@@ -170,7 +187,6 @@ fn frostwick() -> Town {
 fn great_snarl() -> Town {
   var plan = Town {
     name: "Great Snarl",
-    story: "The cup final. There's a good cut at one end of town, and a great one elsewhere.",
     junctions: [
       Point(70, 300), Point(200, 100), Point(190, 500), Point(290, 300), Point(460, 60),
       Point(480, 220), Point(490, 380), Point(450, 545), Point(700, 90), Point(710, 510),
@@ -181,8 +197,6 @@ fn great_snarl() -> Town {
       Crew { trade: :nurse, size: 8, work: 8, home: 6 },
       Crew { trade: :docker, size: 8, work: 4, home: 9 },
     ],
-    gold_line: [Point(70, 215), Point(140, 300), Point(260, 440), Point(510, 500)],
-    gold_minutes: 182,
   }
 
   plan.add_road("Tangle Lane", 0, 1, :lane, 1, bend: -24)

@@ -5,9 +5,9 @@ test "each town's gold line saves just what it's said to" {
     plan = fixture.town()
     var evening = plan.usual_traffic()
     before = evening.total_minutes()
-    evening.close(plan.crossed_by(ConeLine.through(plan.gold_line)))
+    evening.close(plan.crossed_by(fixture.gold().line))
     evening.settle()
-    expect before - evening.total_minutes() == plan.gold_minutes
+    expect before - evening.total_minutes() == fixture.gold().minutes
   }
 }
 
@@ -66,7 +66,7 @@ test "the towns' stories tell the truth about their shortcuts" {
   expect bridges == [80, 138]
 
   sands = Fixture.gridlock_sands.town()
-  closed = sands.crossed_by(ConeLine.through(sands.gold_line))
+  closed = sands.crossed_by(Fixture.gridlock_sands.gold().line)
   expect closed.all(street => sands.roads[street].street.kind != :shortcut)
 }
 

@@ -2,6 +2,7 @@
 // through game.stet, which sees to their line first.
 import ./challenge { Challenge }
 import ./cone_line { ConeLine }
+import ./gold { Gold }
 import ./season
 import ./town { Town }
 import ./towns { Fixture }
@@ -17,9 +18,6 @@ pub fn Venue.title(self) -> Text {
     :challenge(_) => "Challenge"
   }
 }
-
-// What gold asks for, and the streets that win it.
-pub data Gold { minutes: Int, streets: List<Size> }
 
 pub var current = Venue.league(:little_braess)
 
@@ -42,12 +40,9 @@ pub live drivers = @peopled.drivers()
 pub live usual = @peopled.usual_traffic()
 
 pub live gold: Gold? = match @current {
-  :league(_) => Gold {
-    minutes: @plan.gold_minutes,
-    streets: @plan.crossed_by(ConeLine.through(@plan.gold_line)),
-  }
+  :league(place) => place.gold()
   :my_town => none
-  :challenge(dare) => Gold { minutes: dare.gold_minutes, streets: @plan.crossed_by(dare.line) }
+  :challenge(dare) => dare.gold
 }
 
 pub live best_line: ConeLine? = match @current {
