@@ -23,23 +23,32 @@ pub fn along(path: [Point], distance: F64) -> Pose {
   Pose { x: F64(start.x) + left * heading.cos(), y: F64(start.y) + left * heading.sin(), heading }
 }
 
-// Points all along a road, for other things to keep away from. A built road's path is just its
-// ends.
-pub fn dots(path: [Point]) -> List<Point> {
-  [start, end] = path else return path
-  steps = (length(path) / 20.0).to_int_clamped(1, map_width)
-  List.filled_by(
-    steps + 1,
-    step => along(path, start.distance_to(end) * F64(step) / F64(steps)).point(),
-  )
+// A built road's path is just its ends. Any other path is one of `geometry.curve`'s arcs.
+type Shape = straight(start: Point, end: Point) | arc(start: Point, center: Point, end: Point)
+
+fn Shape.of(path: [Point]) -> Shape {
+  if path is [start, end] { return :straight(start, end) }
+  :arc(path[0], path[path.size / 2], path[path.size - 1])
 }
 
-// The middle of a straight road, or of one of `geometry.curve`'s arcs, where it's parallel to the
-// line between its ends.
-pub fn middle(arc: [Point]) -> Pose {
-  if arc.size == 2 { return along(arc, length(arc) / 2.0) }
-  (start, center, end) = (arc[0], arc[arc.size / 2], arc[arc.size - 1])
-  Pose { x: F64(center.x), y: F64(center.y), heading: heading_between(start, end) }
+// Points all along a road, for other things to keep away from. An arc has enough already.
+pub fn dots(path: [Point]) -> List<Point> {
+  :straight(start, end) = Shape.of(path) else return path
+  distance = start.distance_to(end)
+  steps = (distance / 20.0).to_int_clamped(1, map_width)
+  List.filled_by(steps + 1, step => along(path, distance * F64(step) / F64(steps)).point())
+}
+
+// The middle of a road, where even an arc is parallel to the line between its ends.
+pub fn middle(path: [Point]) -> Pose {
+  match Shape.of(path) {
+    :straight(start, end) => along(path, start.distance_to(end) / 2.0)
+    :arc(start, center, end) => Pose {
+      x: F64(center.x),
+      y: F64(center.y),
+      heading: heading_between(start, end),
+    }
+  }
 }
 
 fn heading_between(start: Point, end: Point) -> F64 {
@@ -59,10 +68,13 @@ pub fn Pose.transform(self) -> Text {
   "translate({@x.to_fixed(1)} {@y.to_fixed(1)}) rotate({(@heading * 180.0 / pi).to_fixed(0)})"
 }
 
-// The SVG path of an arc. Its points have been rounded, so joining them up would look wobbly.
-pub fn outline(arc: [Point]) -> Text {
-  if arc is [from, to] { return "M {from.x} {from.y} L {to.x} {to.y}" }
-  (start, center, end) = (arc[0], arc[arc.size / 2], arc[arc.size - 1])
-  control = "{2 * center.x - (start.x + end.x) / 2} {2 * center.y - (start.y + end.y) / 2}"
-  "M {start.x} {start.y} Q {control} {end.x} {end.y}"
+// The path as SVG. An arc's points have been rounded, so joining them up would look wobbly.
+pub fn outline(path: [Point]) -> Text {
+  match Shape.of(path) {
+    :straight(start, end) => "M {start.x} {start.y} L {end.x} {end.y}"
+    :arc(start, center, end) => {
+      control = "{2 * center.x - (start.x + end.x) / 2} {2 * center.y - (start.y + end.y) / 2}"
+      "M {start.x} {start.y} Q {control} {end.x} {end.y}"
+    }
+  }
 }
