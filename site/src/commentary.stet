@@ -136,6 +136,8 @@ view Choices() {
   } else if play.challenge_on_offer is some(dare) {
     <button class="last" on.click={sharing.challenge_a_friend(dare)}>"Challenge a friend"</button>
   } else if play.final_score is not none {
+    // There's nothing to share, so this holds Skip's place. Otherwise Clear would slide into it,
+    // and a late press on Skip would wipe the score.
     <span class="last"></span>
   }
 }

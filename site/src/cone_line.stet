@@ -38,7 +38,6 @@ pub fn ConeLine.cones_left(self) -> Int { max_cones - @cones.size }
 // cones stay where they are.
 pub fn ConeLine.extend_to(edit self, target: Point, fixed: Size = 1) {
   require 1 <= fixed <= @cones.size
-  claim @cones[0] == old @cones[0]
   claim (old @cones)[..fixed].is_prefix_of(@cones)
   claim (old @cones)[..old @cones.size - 1].is_prefix_of(@cones)
   claim @cones.last() == target or @cones.size == max_cones
