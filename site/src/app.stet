@@ -1,3 +1,4 @@
+// Puts the views together.
 import icons { Icon }
 import widgets/dialog
 import widgets/tabs
