@@ -7,7 +7,9 @@ import ./mode { Mode }
 pub var while_playing: Point? = none
 pub var while_building: Point? = none
 
-fn place(mode: Mode) -> Point? { if mode == :playing { @while_playing } else { @while_building } }
+fn place(mode: Mode) -> Point? {
+  if mode == :playing { @while_playing } else { @while_building }
+}
 
 fn set_place(mode: Mode, spot: Point?) {
   if mode == :playing { @while_playing = spot } else { @while_building = spot }
